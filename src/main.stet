@@ -1,0 +1,4 @@
+import ./cast { Gatherer }
+import ./notebook
+
+fn main() { Console.print(notebook.cast_list(Gatherer.all)) }
