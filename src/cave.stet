@@ -1,0 +1,85 @@
+// The shape of the cave, and when the water reaches each part of it.
+import random { Rng }
+import ./rooms { Room }
+
+pub const move_minutes = 1
+
+// The lowest chamber stays dry for `head_start` minutes, and each one above it for `pace` more.
+pub table Tide | party_size: Size | levels: Size | width: Size | head_start: Size | pace: Size {
+  neap         | 5                | 3            | 2           | 11               | 6
+  ordinary     | 7                | 4            | 3           | 11               | 5
+  spring       | 8                | 5            | 3           | 11               | 4
+}
+
+// Level 0 is the highest. A chamber opens onto its neighbours on the same level, and its climb, if
+// it has one, leads to the same column of the level above.
+pub data Chamber { room: Room, level: Size, column: Size, has_climb: Bool }
+
+pub type Direction = up | down | left | right
+
+// A chamber's number is its place in `chambers`, which run from the highest to the lowest.
+pub data Cave { tide: Tide, chambers: List<Chamber> } where chambers.size > 0
+
+pub fn Cave.dig(tide: Tide, edit rng: Rng) -> Cave {
+  var rooms = Room.all.list(), chambers = List<Chamber>()
+  rng.shuffle(edit rooms)
+  for level in 0..tide.levels {
+    var columns = List.filled_by(tide.width, column => column)
+    rng.shuffle(edit columns)
+    for rank, column in columns {
+      // A chamber with no higher neighbour always gets a climb, so that it isn't a trap.
+      has_higher_neighbour = columns[..rank].any(higher => (higher - column).abs() == 1)
+      has_climb = level > 0 and (not has_higher_neighbour or rng.below(2) == 0)
+      chambers.push(Chamber { room: rooms[chambers.size], level, column, has_climb })
+    }
+  }
+
+  Cave { tide, chambers }
+}
+
+pub fn Cave.lowest(self) -> Size { @chambers.size - 1 }
+
+pub fn Cave.last_dry_minute(self, chamber: Int) -> Int {
+  @tide.head_start + @tide.pace * (@lowest() - chamber)
+}
+
+pub fn Cave.is_dry(self, chamber: Int, minute: Int) -> Bool { minute <= @last_dry_minute(chamber) }
+
+// The water takes the lowest chamber first, one chamber at a time, and gives none back.
+pub proof fn water_rises(cave: Cave, higher: Int, lower: Int, minute: Int, later: Int) {
+  require 0 <= higher < lower < cave.chambers.size, minute <= later
+  claim cave.last_dry_minute(lower) < cave.last_dry_minute(higher)
+  claim if cave.is_dry(lower, later) { cave.is_dry(lower, minute) and cave.is_dry(higher, later) }
+}
+
+// Returns the chambers of one level, from left to right.
+pub fn Cave.row(self, level: Int) -> List<Int> {
+  @numbers().filter(n => @chambers[n].level == level).sorted_by(n => @chambers[n].column)
+}
+
+pub fn Cave.numbers(self) -> List<Int> { List.filled_by(@chambers.size, n => n) }
+
+pub fn Cave.neighbour(self, chamber: Int, direction: Direction) -> Int? {
+  here = @chambers[chamber]
+  @chambers.find_where(there => match direction {
+    :up => here.has_climb and there.level == here.level - 1 and there.column == here.column
+    :down => there.has_climb and there.level == here.level + 1 and there.column == here.column
+    :left => there.level == here.level and there.column == here.column - 1
+    :right => there.level == here.level and there.column == here.column + 1
+  })
+}
+
+// Returns the minutes that it takes to walk between two chambers by the shortest way that stays
+// dry, setting off at `minute`. Returns none if the water cuts off every way.
+pub fn Cave.walking_time(self, from: Int, to: Int, minute: Int) -> Size? {
+  var reached = Set.of([from]), frontier: List<Int> = [from], elapsed: Size = 0
+  while not frontier.is_empty() {
+    if frontier.has(to) { return elapsed }
+    elapsed += move_minutes
+    frontier = frontier.flat_map(n => Direction.all.filter_map(way => @neighbour(n, way)))
+    frontier.retain(n => @is_dry(n, minute + elapsed) and not reached.has(n))
+    reached.extend(frontier)
+  }
+
+  none
+}
