@@ -52,6 +52,10 @@ pub proof fn water_rises(cave: Cave, higher: Int, lower: Int, minute: Int, later
   claim if cave.is_dry(lower, later) { cave.is_dry(lower, minute) and cave.is_dry(higher, later) }
 }
 
+pub fn Cave.is_highest_on_level(self, chamber: Int) -> Bool {
+  chamber == 0 or @chambers[chamber - 1].level != @chambers[chamber].level
+}
+
 // Returns the chambers of one level, from left to right.
 pub fn Cave.row(self, level: Int) -> List<Int> {
   @numbers().filter(n => @chambers[n].level == level).sorted_by(n => @chambers[n].column)
