@@ -1,0 +1,70 @@
+// A careful player, who decides each step from the chart and the clues so far. It vets every case
+// before the case is dealt.
+import ./cast { Gatherer, Spot }
+import ./descent { Action, Descent, search_minutes }
+import ./evidence { Evidence }
+
+// How far back the bucket can be followed for certain.
+pub type Progress = solved(Gatherer) | tracing(level: Int, holder: Gatherer)
+
+pub fn progress(evidence: Evidence) -> Progress {
+  var holder = evidence.bringer
+  for chamber in reverse 0..evidence.cave.chambers.size {
+    if not evidence.cave.is_highest_on_level(chamber) { continue }
+    [earlier] = evidence.holders_before(chamber)
+      else return :tracing(evidence.cave.chambers[chamber].level, holder)
+    holder = earlier
+  }
+
+  :solved(holder)
+}
+
+// Returns the next step, or none if the case is solved or no useful clue can be reached in time.
+pub fn next_action(descent: Descent) -> Action? {
+  :tracing(level, holder) = progress(descent.evidence) else return none
+  match descent.whereabouts {
+    :at_the_hole => :climb_down
+    :hauled_out => none
+    :inside(here) => {
+      lead = try leads(descent, here, level, holder).min_by(lead => lead.priority())
+      if lead.chamber == here { :search(lead.spot) } else { :walk(lead.chamber) }
+    }
+  }
+}
+
+// A search that could be finished in time, and whose result isn't known already.
+data Lead {
+  chamber: Int,
+  spot: Spot,
+  fits_holder: Bool,
+  minutes_away: Int,
+  lookalikes: Int,  // how many of the party would leave the same mark as the holder
+}
+
+// Chambers where the holder could have been come first, and the rest only help by elimination.
+// Then come the nearest, the first to flood, and the spot where the holder's mark is rarest.
+fn Lead.priority(self) -> (Bool, Int, Int, Int) {
+  (not @fits_holder, @minutes_away, -@chamber, @lookalikes)
+}
+
+fn leads(descent: Descent, here: Int, level: Int, holder: Gatherer) -> List<Lead> {
+  evidence = descent.evidence
+  var found = List<Lead>()
+  for chamber in evidence.cave.row(level) {
+    minutes_away = evidence.cave.walking_time(here, chamber, descent.minute) else continue
+    if not evidence.cave.is_dry(chamber, descent.minute + minutes_away + search_minutes) {
+      continue
+    }
+
+    explanations = evidence.explanations(chamber)
+    fits_holder = explanations.any(collision => collision.involves(holder))
+    for spot in Spot.all {
+      is_known = Set.of(explanations.map(collision => collision.marks(spot))).size == 1
+      if is_known or evidence.cave.chambers[chamber].room.spoiled == spot { continue }
+      lookalikes = evidence.party.count(who => who.quirk(spot) == holder.quirk(spot))
+      found.push(Lead { chamber, spot, fits_holder, minutes_away, lookalikes })
+    }
+  }
+
+  found
+}

@@ -1,0 +1,35 @@
+import ./samples { no_clues, small_evening }
+
+fn after(actions: [Action]) -> Descent {
+  var descent = Descent(no_clues())
+  for action in actions { _ = descent.act(action, small_evening()) }
+  descent
+}
+
+test "the detective solves the small case, one level at a time" {
+  var actions = List<Action>()
+  while next_action(after(actions)) is some(action) { actions.push(action) }
+
+  // Cosmo alone wears flippers, so the floor is the first place to look.
+  expect actions
+    == [:climb_down, :search(:floor), :search(:pool), :walk(0), :search(:wall), :search(:pool)]
+  expect progress(after(actions[..2]).evidence) == :tracing(1, :cosmo)
+  expect progress(after(actions[..3]).evidence) == :tracing(0, :edgar)
+  expect progress(after(actions).evidence) == :solved(:agatha)
+}
+
+test "the detective leaves a chamber that lacks the holder's mark" {
+  descent = after([:climb_down, :search(:pool), :walk(1), :search(:wall)])
+  expect next_action(descent) == :walk(0)
+}
+
+test "the detective doesn't start a search that the water would end" {
+  expect next_action(after([Action.climb_down].list() + List.filled(8, Action.wait)))
+    is some(:search(_))
+  expect next_action(after([Action.climb_down].list() + List.filled(9, Action.wait))) == :walk(2)
+}
+
+test "the detective has no advice once the level has flooded" {
+  expect next_action(after([Action.climb_down, :walk(0)].list() + List.filled(16, Action.wait)))
+    is none
+}
