@@ -1,0 +1,92 @@
+// Turns a typed line into a command.
+import ./cast { Gatherer, Spot }
+import ./cave { Direction }
+import ./evidence { Evidence }
+
+pub type Command =
+  | go(Direction)
+  | go_to(Int)
+  | search(Spot)
+  | wait
+  | consult(Question)
+  | accuse(Gatherer)
+  | give_up
+  | quit
+
+// Everything that's free, including a line that makes no sense.
+pub type Question = look | cast | help | unclear(Muddle)
+
+pub type Muddle = which_way | which_spot | which_picker | unknown
+
+const filler: List<Text> = ["the", "to", "at", "about", "in", "please"]
+
+// `evidence` supplies the names of this case's chambers and gatherers.
+pub fn parse(line: Str, evidence: Evidence) -> Command {
+  lowered = line.lower_ascii()
+  words = lowered.words()
+    .map(word => word.trim_chars(punctuation))
+    .filter(word => not word.is_empty() and not filler.any(skipped => skipped == word))
+  verb =
+    words.first() else return :consult(if line.is_blank() { :look } else { :unclear(:unknown) })
+  noun = words[1..].join(" ")
+
+  match verb {
+    "go" | "walk" | "climb" | "move" => movement(noun, evidence) else :consult(:unclear(:which_way))
+    "search" | "s" | "examine" | "x" => search(noun)
+    "look" | "l" => if noun.is_empty() or noun == "around" { :consult(:look) } else { search(noun) }
+    "name" | "accuse" => accusation(noun, evidence)
+    "give" if noun == "up" => :give_up
+    else => {
+      if not noun.is_empty() { return :consult(:unclear(:unknown)) }
+      single_word(verb, evidence) else :consult(:unclear(:unknown))
+    }
+  }
+}
+
+const punctuation = ascii_set(".,!?'\"")
+
+fn single_word(word: Str, evidence: Evidence) -> Command? {
+  match word {
+    "wait" | "z" => :wait
+    "cast" | "who" | "c" => :consult(:cast)
+    "help" | "h" => :consult(:help)
+    "quit" | "exit" => :quit
+    else => {
+      // With no verb, a name has to be whole, so that a slip of the finger can't cost time.
+      if Spot.from_name(word) is some(spot) { return :search(spot) }
+      if direction(word) is some(way) { return :go(way) }
+      :go_to(try evidence.cave.chambers.find_where(chamber => chamber.room.name == word))
+    }
+  }
+}
+
+table direction(word: Str) -> Direction? {
+  "up" or "u"              => :up
+  "down" or "d"            => :down
+  "left" or "west"         => :left
+  "right" or "east" or "r" => :right
+  else                     => none
+}
+
+fn movement(noun: Str, evidence: Evidence) -> Command? {
+  if direction(noun) is some(way) { return :go(way) }
+  :go_to(try only_match(noun, evidence.cave.chambers.map(chamber => chamber.room.name)))
+}
+
+fn search(noun: Str) -> Command {
+  at = only_match(noun, Spot.all.map(spot => spot.name)) else return :consult(:unclear(:which_spot))
+  :search(Spot.all[at])
+}
+
+// There's only one accusation, so it takes the whole name.
+fn accusation(noun: Str, evidence: Evidence) -> Command {
+  who = evidence.party.first_where(who => who.name == noun)
+    else return :consult(:unclear(:which_picker))
+  :accuse(who)
+}
+
+// Returns the position of the only name that begins with `start`.
+fn only_match(start: Str, names: [Str]) -> Int? {
+  if names.count(name => name.starts_with(start)) != 1 { return none }
+  names.find_where(name => name.starts_with(start))
+}
