@@ -24,12 +24,10 @@ test "the detective leaves a chamber that lacks the holder's mark" {
 }
 
 test "the detective doesn't start a search that the water would end" {
-  expect next_action(after([Action.climb_down].list() + List.filled(8, Action.wait)))
-    is some(:search(_))
-  expect next_action(after([Action.climb_down].list() + List.filled(9, Action.wait))) == :walk(2)
+  expect next_action(after([Action.climb_down] + List.filled(8, Action.wait))) is some(:search(_))
+  expect next_action(after([Action.climb_down] + List.filled(9, Action.wait))) == :walk(2)
 }
 
 test "the detective has no advice once the level has flooded" {
-  expect next_action(after([Action.climb_down, :walk(0)].list() + List.filled(16, Action.wait)))
-    is none
+  expect next_action(after([Action.climb_down, :walk(0)] + List.filled(16, Action.wait))) is none
 }

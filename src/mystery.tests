@@ -50,7 +50,7 @@ fn castings(party: [Gatherer], chambers: [Int], clues: [Clue]) -> List<List<Gath
 
       if not fits { continue }
       for rest in castings(party.filter(who => who != one and who != other), chambers[1..], clues) {
-        found.push([one, other].list() + rest)
+        found.push([one, other] + rest)
       }
     }
   }

@@ -1,0 +1,157 @@
+// Describes what the player sees. It's given the descent and never the evening, so it can't give
+// anything away.
+import ./cast { Marks, Quirk, Spot }
+import ./cave { Direction }
+import ./descent { Descent, Outcome, Refusal, search_minutes }
+import ./evidence { Clue }
+import ./prose { in_turn, minutes, series }
+import ./rooms
+
+pub fn look(descent: Descent) -> List<Text> {
+  match descent.whereabouts {
+    :at_the_hole => ["You stand at the hole in the ice. A rope leads down into the dark."]
+    :hauled_out => ["You lie on the ice in a spreading puddle. The hole is full of sea."]
+    :inside(here) => {
+      chamber = descent.evidence.cave.chambers[here]
+      [
+        "THE {chamber.room.title.upper_ascii()}, level {chamber.level + 1}. "
+          + rooms.description(chamber.room),
+        (spot_lines(descent, here) + exit_lines(descent, here)).join("\n"),
+      ]
+    }
+  }
+}
+
+fn spot_lines(descent: Descent, here: Int) -> List<Text> {
+  spoiled = descent.evidence.cave.chambers[here].room.spoiled
+  Spot.all.map(spot => {
+    state: Text = match descent.evidence.marks(here, spot) {
+      some(marks) => summary(marks)
+      none => if spoiled == spot { "spoiled" } else { "not searched" }
+    }
+
+    "  {spot.name.pad_end(6)} {state}"
+  })
+}
+
+fn exit_lines(descent: Descent, here: Int) -> List<Text> {
+  Direction.all.filter_map(way => {
+    there = try descent.evidence.cave.neighbour(here, way)
+    "  {way.name.pad_end(6)} to the {title(descent, there)} ({time_left(descent, there)})"
+  })
+}
+
+fn title(descent: Descent, chamber: Int) -> Str {
+  descent.evidence.cave.chambers[chamber].room.title
+}
+
+pub fn time_left(descent: Descent, chamber: Int) -> Text {
+  if descent.minutes_left(chamber) is some(left) { "{left} min" } else { "flooded" }
+}
+
+pub fn summary(marks: Marks) -> Text { "{marks.first.label} + {marks.second.label}" }
+
+// Tells how an action that began at minute `since` turned out.
+pub fn report(descent: Descent, outcome: Outcome, since: Int) -> List<Text> {
+  match outcome {
+    :arrived => floods(descent, since) + look(descent)
+    :found(clue) => [finding(clue)] + floods(descent, since)
+    :waited => ["You wait. The sea doesn't."] + floods(descent, since)
+    :caught_in(chamber) => [
+      """
+        The sea walks into the {title(descent, chamber)} without knocking. It reaches your knees,
+        your notebook and your chin. Then a boathook finds your hood, and you leave the caves
+        backward, at speed, by way of most of the ceilings.
+        """,
+      "You have been hauled out. Your notes are damp but legible, and everyone still wants a name.",
+    ]
+    :refused(refusal) => [excuse(refusal, descent)]
+  }
+}
+
+fn excuse(refusal: Refusal, descent: Descent) -> Text {
+  match refusal {
+    :not_down_yet => "You're still on top of the ice. Type DOWN to take the rope."
+    :too_late => "They have hidden the rope. All that's left is to NAME someone."
+    :already_there => "You're already there."
+    :cut_off => "The sea got there first. There's no dry way."
+    :spoiled(spot) => "The {spot.name} here has kept no marks, so you save your time."
+    :searched(spot) => "You've done the {spot.name} already. LOOK shows what you found."
+  }
+}
+
+fn finding(clue: Clue) -> Text {
+  opening = match clue.spot {
+    :wall => "You run the lamp along the wall, and find"
+    :floor => "You get down on the floor, faster than you meant to, and find"
+    :pool => "You put an arm in the pool, regret it, and find"
+  }
+
+  first = in_turn(traces(clue.marks.first), clue.chamber)
+  second = in_turn(traces(clue.marks.second), clue.chamber + 1)
+  "{opening} {first}. Beside that: {second}. (Noted: {summary(clue.marks)}.)"
+}
+
+table traces(quirk: Quirk) -> [Str; 3] {
+  :braid      => ["a braid-shaped dent", "the print of a braid, down to the ribbon", "the lash of a flying braid"]
+  :bobble_hat => [
+    "a round dent with a bobble-shaped dent on top",
+    "a tuft of bobble, frozen where it struck",
+    "a perfect mould for making bobble hats",
+  ]
+  :saucepan   => [
+    "a saucepan-shaped dent, with handle",
+    "the dent of a saucepan, still faintly ringing",
+    "a saucepan maker's name, stamped backward",
+  ]
+  :one_boot   => [
+    "a long skid made by one boot",
+    "a wide circle, drawn by one boot around a sock",
+    "the track of one boot, hopping with less and less hope",
+  ]
+  :clogs      => [
+    "a flurry of clog prints, all on the same spot",
+    "two clog tracks that part company",
+    "the deep ruts of clogs trying to brake",
+  ]
+  :flippers   => [
+    "a flipper print, with the other flipper standing on it",
+    "three flipper prints and a long silence",
+    "the fan of flippers going hard astern",
+  ]
+  :sandwich   => ["half a sandwich", "a sandwich, bitten once and sat on once", "a sandwich, going down by the stern"]
+  :pickle     => ["a pickle, bobbing", "a pickle with a grip squeezed into it", "a pickle that a shrimp is already wearing"]
+  :toffee     => ["a toffee with a full set of tooth marks", "a toffee, stuck to a furious limpet", "a toffee, barely started"]
+}
+
+fn floods(descent: Descent, since: Int) -> List<Text> {
+  cave = descent.evidence.cave
+  lost = cave.numbers()
+    .reversed()
+    .filter(n => cave.is_dry(n, since) and not cave.is_dry(n, descent.minute))
+  lowest = lost.first() else return []
+  manner = in_turn(
+    [
+      "With a long, contented slurp",
+      "With a noise like a giant finishing its soup",
+      "Quietly, as if it had booked",
+      "With a boom that you feel in your socks",
+      "Without wiping its feet",
+    ],
+    lowest,
+  )
+  ["{manner}, the sea takes {series(lost.map(n => "the {title(descent, n)}"), "and")}."]
+}
+
+// The line that ends every reply, in place of a prompt.
+pub fn status(descent: Descent) -> Text {
+  match descent.whereabouts {
+    :at_the_hole => "[At the hole. The clock starts when you go DOWN.]"
+    :hauled_out => "[Hauled out. Read your notes, then NAME someone.]"
+    :inside(here) => {
+      left = descent.minutes_left(here) else panic("the player is never under water")
+      warning = if left < search_minutes { " No time to search. Move!" } else { "" }
+      "[The {title(descent, here)} is dry for {minutes(left)} more.{warning}]"
+    }
+  }
+}
