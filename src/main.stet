@@ -1,4 +1,46 @@
-import ./cast { Gatherer }
-import ./notebook
+import cli
+import io
+import ./cave { Tide }
+import ./command
+import ./game { Game }
+import ./mystery
+import ./prose
+import ./scene
+import ./story
 
-fn main() { Console.print(notebook.cast_list(Gatherer.all)) }
+// A fresh case gets a number that's short enough to pass on to a friend.
+const fresh_cases = 99_999
+
+// Whose Bucket Is This: a slapstick mystery beneath the sea ice.
+data Options {
+  tide: Tide = :ordinary,  // how hard it is
+  number: Int?,            // play case N, and not a fresh one
+}
+
+Options is cli.Cli { tide as "--tide", number as "--case N" }
+
+fn main() -> u8 {
+  options = cli.read<Options>("bucket") catch e { return cli.report(e) }
+  number = options.number else (1 + Random.below(fresh_cases))
+  play(options.tide, number) catch e { return io.report(1, "bucket: {e}") }
+  0
+}
+
+fn play(tide: Tide, number: Int) {
+  var game = Game(mystery.deal(tide, number)), input = io.stdin()
+  say(story.opening(game.descent.evidence))
+  while game.ending is none {
+    Console.print(scene.status(game.descent))
+    typed = match input.read_line() {
+      some(line) => command.parse(line.utf8_lossy(), game.descent.evidence)
+      none => :quit
+    }
+
+    Console.print("")
+    say(game.respond(typed))
+  }
+
+  Console.print("To play this case again: --tide {tide.name} --case {number}")
+}
+
+fn say(paragraphs: [Text]) { Console.print(prose.page(paragraphs) + "\n") }

@@ -65,11 +65,11 @@ pub fn report(descent: Descent, outcome: Outcome, since: Int) -> List<Text> {
         """,
       "You have been hauled out. Your notes are damp but legible, and everyone still wants a name.",
     ]
-    :refused(refusal) => [excuse(refusal, descent)]
+    :refused(refusal) => [excuse(refusal)]
   }
 }
 
-fn excuse(refusal: Refusal, descent: Descent) -> Text {
+fn excuse(refusal: Refusal) -> Text {
   match refusal {
     :not_down_yet => "You're still on top of the ice. Type DOWN to take the rope."
     :too_late => "They have hidden the rope. All that's left is to NAME someone."

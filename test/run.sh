@@ -2,5 +2,12 @@
 # Runs the built program, $PROGRAM, in an empty folder.
 set -eu
 
-"$PROGRAM" < /dev/null > out
-grep -q 'HEAD (wall)' out
+printf 'down\nsearch floor\nquit\n' | "$PROGRAM" --case 1 > out
+grep -q 'Noted:' out
+
+# Bytes that aren't text, and a line of 10 MB, are just lines that make no sense.
+{ printf '\377\376\033[2J\n'; head -c 10000000 /dev/zero | tr '\0' x; } | "$PROGRAM" > out
+test "$(grep -c "at least it's free" out)" = 2
+
+"$PROGRAM" --case 9223372036854775807 --tide spring < /dev/null > out
+grep -q 'case 9223372036854775807' out

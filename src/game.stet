@@ -1,0 +1,87 @@
+// One sitting of the game: it takes commands, and returns what to say.
+import ./cast { Gatherer }
+import ./cave { Direction }
+import ./command { Command, Muddle, Question }
+import ./descent { Action, Descent }
+import ./evening { Evening }
+import ./mystery { Mystery }
+import ./notebook
+import ./prose { series }
+import ./scene
+import ./story
+
+pub type Ending = won | lost | left
+
+pub type Game {
+  evening: Evening,
+  pub readonly descent: Descent,
+  pub readonly ending: Ending? = none,
+}
+
+pub fn Game.new(mystery: Mystery) -> Game {
+  Game { evening: mystery.evening, descent: Descent(mystery.briefing()) }
+}
+
+// Returns the paragraphs of the reply.
+pub fn Game.respond(edit self, command: Command) -> List<Text> {
+  match command {
+    :go(direction) => @go(direction)
+    :go_to(chamber) => @act(:walk(chamber))
+    :search(spot) => @act(:search(spot))
+    :wait => @act(:wait)
+    :consult(question) => answer(question, @descent)
+    :accuse(who) => @conclude(who)
+    :give_up => @conclude(none)
+    :quit => {
+      @ending = :left
+      ["You slip away home. Behind you, the argument goes on."]
+    }
+  }
+}
+
+fn Game.go(edit self, direction: Direction) -> List<Text> {
+  :inside(here) = @descent.whereabouts else {
+    if direction is :down { return @act(:climb_down) }
+    return scene.look(@descent)
+  }
+
+  cave = @descent.evidence.cave
+  if cave.neighbour(here, direction) is some(there) { return @act(:walk(there)) }
+  if direction is :up and cave.chambers[here].level == 0 {
+    ["There's nothing above but a crack full of listening ears. When you know, NAME someone."]
+  } else {
+    ["There's no way {direction.name} from here, as your lamp shows you just in time."]
+  }
+}
+
+fn Game.act(edit self, action: Action) -> List<Text> {
+  since = @descent.minute
+  outcome = @descent.act(action, @evening)
+  scene.report(@descent, outcome, since)
+}
+
+fn Game.conclude(edit self, named: Gatherer?) -> List<Text> {
+  @ending = if named == @evening.picker { :won } else { :lost }
+  [story.verdict(named, @evening.picker)]
+}
+
+// This isn't given the evening, so no answer can say more than the player has found.
+fn answer(question: Question, descent: Descent) -> List<Text> {
+  evidence = descent.evidence
+  match question {
+    :look => scene.look(descent)
+    :cast => [notebook.cast_list(evidence.party)]
+    :help => story.help(evidence)
+    :unclear(muddle) => [clarification(muddle, evidence.party)]
+  }
+}
+
+fn clarification(muddle: Muddle, party: [Gatherer]) -> Text {
+  names = series(party.map(who => "{who.title}"), "or")
+  match muddle {
+    :which_way => "Go where? Say UP, DOWN, LEFT or RIGHT, or GO and the name of a chamber."
+    :which_spot => "One spot at a time: SEARCH WALL, SEARCH FLOOR or SEARCH POOL."
+    :which_picker => "You get one try, so give one whole name: {names}."
+    :unknown => "That gets you nowhere, but at least it's free. HELP lists the commands."
+  }
+}

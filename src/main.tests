@@ -1,0 +1,28 @@
+// These tests run the real main on a simulated machine.
+import server/scenarios { run_command }
+
+fn with_game(session: fn()) { scenarios.run(main, autostart: false, session) }
+
+test "a fresh case says how to play it again" with scenarios {
+  with_game(() => {
+    first = run_command("--tide neap", input: "down\nsearch wall\ngive up\n")
+    last_line = first.stdout.lines().last() else panic("the game prints something")
+    options = last_line.trim_prefix("To play this case again: ")
+    expect run_command(options, input: "down\nsearch wall\ngive up\n") == first
+  })
+}
+
+test "the end of the input ends the game, with no spoiler" with scenarios {
+  with_game(() => {
+    ended = run_command("--case 1", input: "down")
+    expect ended == run_command("--case 1", input: "down\r\nquit\nlook\n")
+    expect ended.exit_code == 0 and ended.stdout.contains("the argument goes on")
+  })
+}
+
+test "a bad option is refused" with scenarios {
+  with_game(() => {
+    refused = run_command(each("--tide tsunami", "--case many", "extra"))
+    expect refused.exit_code == 2 and refused.stdout == ""
+  })
+}
