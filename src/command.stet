@@ -14,7 +14,7 @@ pub type Command =
   | quit
 
 // Everything that's free, including a line that makes no sense.
-pub type Question = look | cast | help | unclear(Muddle)
+pub type Question = look | chart | notes | cast | help | unclear(Muddle)
 
 pub type Muddle = which_way | which_spot | which_picker | unknown
 
@@ -48,6 +48,8 @@ const punctuation = ascii_set(".,!?'\"")
 fn single_word(word: Str, evidence: Evidence) -> Command? {
   match word {
     "wait" | "z" => :wait
+    "map" | "m" | "chart" => :consult(:chart)
+    "notes" | "n" | "notebook" | "clues" => :consult(:notes)
     "cast" | "who" | "c" => :consult(:cast)
     "help" | "h" => :consult(:help)
     "quit" | "exit" => :quit

@@ -30,6 +30,7 @@ test "an accusation takes the whole name of one of the party" {
 
 test "other words" {
   expect typed(each("", "  ", "look", "look around", "l")) == :consult(:look)
+  expect typed("map") == :consult(:chart) and typed("notes") == :consult(:notes)
   expect typed("give up") == :give_up
   expect typed("QUIT") == :quit
   expect typed(each("dance", "pan", "give", "wait what", "the", "é"))

@@ -70,6 +70,8 @@ fn answer(question: Question, descent: Descent) -> List<Text> {
   evidence = descent.evidence
   match question {
     :look => scene.look(descent)
+    :chart => [notebook.chart(descent)]
+    :notes => [notebook.notes(evidence)]
     :cast => [notebook.cast_list(evidence.party)]
     :help => story.help(evidence)
     :unclear(muddle) => [clarification(muddle, evidence.party)]

@@ -3,7 +3,7 @@
 import ./cast { Marks, Quirk, Spot }
 import ./cave { Direction }
 import ./descent { Descent, Outcome, Refusal, search_minutes }
-import ./evidence { Clue }
+import ./evidence { Clue, Evidence }
 import ./prose { in_turn, minutes, series }
 import ./rooms
 
@@ -23,15 +23,12 @@ pub fn look(descent: Descent) -> List<Text> {
 }
 
 fn spot_lines(descent: Descent, here: Int) -> List<Text> {
-  spoiled = descent.evidence.cave.chambers[here].room.spoiled
-  Spot.all.map(spot => {
-    state: Text = match descent.evidence.marks(here, spot) {
-      some(marks) => summary(marks)
-      none => if spoiled == spot { "spoiled" } else { "not searched" }
-    }
+  Spot.all.map(spot => "  {spot.name.pad_end(6)} {spot_state(descent.evidence, here, spot)}")
+}
 
-    "  {spot.name.pad_end(6)} {state}"
-  })
+pub fn spot_state(evidence: Evidence, chamber: Int, spot: Spot) -> Text {
+  if evidence.marks(chamber, spot) is some(marks) { return summary(marks) }
+  if evidence.cave.chambers[chamber].room.spoiled == spot { "spoiled" } else { "not searched" }
 }
 
 fn exit_lines(descent: Descent, here: Int) -> List<Text> {
@@ -49,7 +46,7 @@ pub fn time_left(descent: Descent, chamber: Int) -> Text {
   if descent.minutes_left(chamber) is some(left) { "{left} min" } else { "flooded" }
 }
 
-pub fn summary(marks: Marks) -> Text { "{marks.first.label} + {marks.second.label}" }
+fn summary(marks: Marks) -> Text { "{marks.first.label} + {marks.second.label}" }
 
 // Tells how an action that began at minute `since` turned out.
 pub fn report(descent: Descent, outcome: Outcome, since: Int) -> List<Text> {

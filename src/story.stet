@@ -19,8 +19,8 @@ pub fn opening(evidence: Evidence) -> List<Text> {
     notebook.cast_list(evidence.party),
     method(evidence),
     """
-      The tide has turned, and will take the lowest chamber first. Type DOWN to take the rope, or
-      HELP for the other commands.
+      The tide has turned, and will take the lowest chamber first. Type MAP to see the cave,
+      HELP for the other commands, or DOWN to take the rope.
       """,
   ]
 }
@@ -47,6 +47,8 @@ pub fn help(evidence: Evidence) -> List<Text> {
     "These are free:",
     [
       "  look                    the chamber that you're in",
+      "  map                     the cave, and how long each chamber has left",
+      "  notes                   all the marks that you've found",
       "  cast                    everyone's quirks",
     ].join("\n"),
     "These end the game:",
