@@ -14,9 +14,9 @@ pub type Command =
   | quit
 
 // Everything that's free, including a line that makes no sense.
-pub type Question = look | chart | notes | cast | help | unclear(Muddle)
+pub type Question = look | chart | notes | cast | think(Gatherer) | hint | help | unclear(Muddle)
 
-pub type Muddle = which_way | which_spot | which_picker | unknown
+pub type Muddle = which_way | which_spot | which_person | which_picker | unknown
 
 const filler: List<Text> = ["the", "to", "at", "about", "in", "please"]
 
@@ -34,6 +34,9 @@ pub fn parse(line: Str, evidence: Evidence) -> Command {
     "go" | "walk" | "climb" | "move" => movement(noun, evidence) else :consult(:unclear(:which_way))
     "search" | "s" | "examine" | "x" => search(noun)
     "look" | "l" => if noun.is_empty() or noun == "around" { :consult(:look) } else { search(noun) }
+    "think" | "t" => :consult(
+      if person(noun, evidence) is some(who) { :think(who) } else { :unclear(:which_person) }
+    )
     "name" | "accuse" => accusation(noun, evidence)
     "give" if noun == "up" => :give_up
     else => {
@@ -51,12 +54,17 @@ fn single_word(word: Str, evidence: Evidence) -> Command? {
     "map" | "m" | "chart" => :consult(:chart)
     "notes" | "n" | "notebook" | "clues" => :consult(:notes)
     "cast" | "who" | "c" => :consult(:cast)
+    "hint" => :consult(:hint)
     "help" | "h" => :consult(:help)
     "quit" | "exit" => :quit
     else => {
       // With no verb, a name has to be whole, so that a slip of the finger can't cost time.
       if Spot.from_name(word) is some(spot) { return :search(spot) }
       if direction(word) is some(way) { return :go(way) }
+      if evidence.party.first_where(who => who.name == word) is some(who) {
+        return :consult(:think(who))
+      }
+
       :go_to(try evidence.cave.chambers.find_where(chamber => chamber.room.name == word))
     }
   }
@@ -78,6 +86,10 @@ fn movement(noun: Str, evidence: Evidence) -> Command? {
 fn search(noun: Str) -> Command {
   at = only_match(noun, Spot.all.map(spot => spot.name)) else return :consult(:unclear(:which_spot))
   :search(Spot.all[at])
+}
+
+fn person(noun: Str, evidence: Evidence) -> Gatherer? {
+  evidence.party[try only_match(noun, evidence.party.map(who => who.name))]
 }
 
 // There's only one accusation, so it takes the whole name.

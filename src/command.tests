@@ -28,6 +28,11 @@ test "an accusation takes the whole name of one of the party" {
     == :consult(:unclear(:which_picker))
 }
 
+test "thinking" {
+  expect typed(each("think about Edgar", "t e", "edgar")) == :consult(:think(:edgar))
+  expect typed(each("think", "think gus")) == :consult(:unclear(:which_person))
+}
+
 test "other words" {
   expect typed(each("", "  ", "look", "look around", "l")) == :consult(:look)
   expect typed("map") == :consult(:chart) and typed("notes") == :consult(:notes)

@@ -1,10 +1,4 @@
-import ./samples { no_clues, small_evening }
-
-fn after(actions: [Action]) -> Descent {
-  var descent = Descent(no_clues())
-  for action in actions { _ = descent.act(action, small_evening()) }
-  descent
-}
+import ./samples { after }
 
 test "the detective solves the small case, one level at a time" {
   var actions = List<Action>()

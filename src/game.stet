@@ -6,9 +6,9 @@ import ./descent { Action, Descent }
 import ./evening { Evening }
 import ./mystery { Mystery }
 import ./notebook
-import ./prose { series }
 import ./scene
 import ./story
+import ./thinking
 
 pub type Ending = won | lost | left
 
@@ -73,16 +73,19 @@ fn answer(question: Question, descent: Descent) -> List<Text> {
     :chart => [notebook.chart(descent)]
     :notes => [notebook.notes(evidence)]
     :cast => [notebook.cast_list(evidence.party)]
+    :think(who) => thinking.think_about(who, evidence)
+    :hint => [thinking.hint(descent)]
     :help => story.help(evidence)
     :unclear(muddle) => [clarification(muddle, evidence.party)]
   }
 }
 
 fn clarification(muddle: Muddle, party: [Gatherer]) -> Text {
-  names = series(party.map(who => "{who.title}"), "or")
+  names = thinking.any_of(party)
   match muddle {
     :which_way => "Go where? Say UP, DOWN, LEFT or RIGHT, or GO and the name of a chamber."
     :which_spot => "One spot at a time: SEARCH WALL, SEARCH FLOOR or SEARCH POOL."
+    :which_person => "Whom do you have in mind? Add a name, or its first letter: {names}."
     :which_picker => "You get one try, so give one whole name: {names}."
     :unknown => "That gets you nowhere, but at least it's free. HELP lists the commands."
   }

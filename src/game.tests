@@ -1,3 +1,4 @@
+import ./cave { Tide }
 import ./command
 import ./samples { no_clues, small_cave, small_evening }
 
@@ -50,4 +51,16 @@ test "questions change nothing" (question: Question) {
   before = copy game
   expect not game.respond(:consult(question)).is_empty()
   expect game == before
+}
+
+test "doing as the hints say wins, and stays dry" {
+  set_time_limit(120s)
+  var game = Game(mystery.deal(each(Tide.all), each(1..=15)))
+  while game.ending is none {
+    hint = game.enter("hint")
+    (_, some(advice)) = hint.cut_text("Try: ") else panic("a hint gave no advice")
+    _ = game.enter(advice)
+  }
+
+  expect game.ending == :won and game.descent.whereabouts is :inside(_)
 }

@@ -1,11 +1,5 @@
 import ./descent { Action }
-import ./samples { no_clues, small_evening }
-
-fn after(actions: [Action]) -> Descent {
-  var descent = Descent(no_clues())
-  for action in actions { _ = descent.act(action, small_evening()) }
-  descent
-}
+import ./samples { after, no_clues }
 
 test "the cast list gives each gatherer's quirks" {
   expect cast_list([:agatha, :edgar]).lines() == [

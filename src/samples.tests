@@ -1,5 +1,6 @@
 // A small case that's written out by hand, for the tests of several modules.
 import ./cave { Cave, Chamber }
+import ./descent { Action, Descent }
 import ./evening { Collision, Evening }
 import ./evidence { Evidence }
 
@@ -39,4 +40,10 @@ pub fn no_clues() -> Evidence {
     party: [:agatha, :barnaby, :cosmo, :edgar, :hester],
     bringer: :cosmo,
   }
+}
+
+pub fn after(actions: [Action]) -> Descent {
+  var descent = Descent(no_clues())
+  for action in actions { _ = descent.act(action, small_evening()) }
+  descent
 }

@@ -50,6 +50,8 @@ pub fn help(evidence: Evidence) -> List<Text> {
       "  map                     the cave, and how long each chamber has left",
       "  notes                   all the marks that you've found",
       "  cast                    everyone's quirks",
+      "  think PERSON            see which chambers their marks fit",
+      "  hint                    the trail so far, and a good next step",
     ].join("\n"),
     "These end the game:",
     [
