@@ -14,7 +14,16 @@ pub type Command =
   | quit
 
 // Everything that's free, including a line that makes no sense.
-pub type Question = look | chart | notes | cast | think(Gatherer) | hint | help | unclear(Muddle)
+pub type Question =
+  | look
+  | chart
+  | notes
+  | cast
+  | ask(Gatherer)
+  | think(Gatherer)
+  | hint
+  | help
+  | unclear(Muddle)
 
 pub type Muddle = which_way | which_spot | which_person | which_picker | unknown
 
@@ -34,9 +43,8 @@ pub fn parse(line: Str, evidence: Evidence) -> Command {
     "go" | "walk" | "climb" | "move" => movement(noun, evidence) else :consult(:unclear(:which_way))
     "search" | "s" | "examine" | "x" => search(noun)
     "look" | "l" => if noun.is_empty() or noun == "around" { :consult(:look) } else { search(noun) }
-    "think" | "t" => :consult(
-      if person(noun, evidence) is some(who) { :think(who) } else { :unclear(:which_person) }
-    )
+    "ask" | "talk" => about_someone(noun, evidence, who => :ask(who))
+    "think" | "t" => about_someone(noun, evidence, who => :think(who))
     "name" | "accuse" => accusation(noun, evidence)
     "give" if noun == "up" => :give_up
     else => {
@@ -88,8 +96,10 @@ fn search(noun: Str) -> Command {
   :search(Spot.all[at])
 }
 
-fn person(noun: Str, evidence: Evidence) -> Gatherer? {
-  evidence.party[try only_match(noun, evidence.party.map(who => who.name))]
+fn about_someone(noun: Str, evidence: Evidence, question: fn(Gatherer) -> Question) -> Command {
+  at = only_match(noun, evidence.party.map(who => who.name))
+    else return :consult(:unclear(:which_person))
+  :consult(question(evidence.party[at]))
 }
 
 // There's only one accusation, so it takes the whole name.

@@ -28,7 +28,8 @@ test "an accusation takes the whole name of one of the party" {
     == :consult(:unclear(:which_picker))
 }
 
-test "thinking" {
+test "asking and thinking" {
+  expect typed(each("ask hester", "talk to H")) == :consult(:ask(:hester))
   expect typed(each("think about Edgar", "t e", "edgar")) == :consult(:think(:edgar))
   expect typed(each("think", "think gus")) == :consult(:unclear(:which_person))
 }

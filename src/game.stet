@@ -6,6 +6,7 @@ import ./descent { Action, Descent }
 import ./evening { Evening }
 import ./mystery { Mystery }
 import ./notebook
+import ./replay
 import ./scene
 import ./story
 import ./thinking
@@ -63,6 +64,8 @@ fn Game.act(edit self, action: Action) -> List<Text> {
 fn Game.conclude(edit self, named: Gatherer?) -> List<Text> {
   @ending = if named == @evening.picker { :won } else { :lost }
   [story.verdict(named, @evening.picker)]
+    + replay.tell(@descent.evidence.cave, @evening)
+    + [story.epilogue(@evening.picker, @ending == :won)]
 }
 
 // This isn't given the evening, so no answer can say more than the player has found.
@@ -73,6 +76,7 @@ fn answer(question: Question, descent: Descent) -> List<Text> {
     :chart => [notebook.chart(descent)]
     :notes => [notebook.notes(evidence)]
     :cast => [notebook.cast_list(evidence.party)]
+    :ask(who) => [story.boast(who)]
     :think(who) => thinking.think_about(who, evidence)
     :hint => [thinking.hint(descent)]
     :help => story.help(evidence)

@@ -18,6 +18,8 @@ test "only the true picker's name wins" {
   who = each(no_clues().party)
   reply = game.enter("name {who.title}")
   expect game.ending == if who == :agatha { :won } else { :lost }
+  expect reply.contains("Agatha > Edgar > Cosmo")
+  expect reply.contains("CASE SOLVED") == (who == :agatha)
   expect reply.contains("you are RIGHT") == (who == :agatha)
   expect reply.contains("you are WRONG") == (who != :agatha)
 }
@@ -26,6 +28,12 @@ test "giving up tells the answer, and quitting doesn't" {
   var game = small_game(), other = small_game()
   expect game.enter("give up").contains("it was Agatha") and game.ending == :lost
   expect not other.enter("quit").contains("Agatha") and other.ending == :left
+}
+
+test "everyone has a boast of their own" {
+  var game = small_game()
+  who = each(no_clues().party)
+  expect game.enter("ask {who.title}").starts_with(who.title)
 }
 
 test "directions follow the passages" {

@@ -13,8 +13,8 @@ pub fn opening(evidence: Evidence) -> List<Text> {
       """,
     """
       {evidence.bringer.title.upper_ascii()} came up holding the most magnificent bucket of mussels
-      that anyone has ever seen. Everyone claims to have filled it. You have a working lamp, so
-      settling this is your job.
+      that anyone has ever seen. Everyone claims to have filled it (ASK them). You have a working
+      lamp, so settling this is your job.
       """,
     notebook.cast_list(evidence.party),
     method(evidence),
@@ -50,6 +50,7 @@ pub fn help(evidence: Evidence) -> List<Text> {
       "  map                     the cave, and how long each chamber has left",
       "  notes                   all the marks that you've found",
       "  cast                    everyone's quirks",
+      "  ask PERSON              hear why the bucket is obviously theirs",
       "  think PERSON            see which chambers their marks fit",
       "  hint                    the trail so far, and a good next step",
     ].join("\n"),
@@ -72,4 +73,67 @@ pub fn verdict(named: Gatherer?, picker: Gatherer) -> Text {
       somebody finds a mitten under the mussels, with {picker.title}'s name sewn into it.
       """
   }
+}
+
+// Everyone boasts in the same words whether or not they filled the bucket.
+pub table boast(who: Gatherer) -> Str {
+  :agatha  => """
+    Agatha has led forty winters' gathering, and can call the turn of the tide to the second. She
+    lent a boot to somebody years ago, and is too proud to ask for it. "Naturally it's mine. Look
+    how well organized they are."
+    """
+  :barnaby => """
+    Barnaby can hear a mussel open at thirty paces. He hears a great deal else too, and it worries
+    him. "It's mine. I'd know them anywhere. I can hear them missing me."
+    """
+  :cosmo   => """
+    Cosmo can hold his breath for six minutes, and it's the only time he isn't explaining. "Mine.
+    You can't reach mussels like those without flippers. Shall I tell you why?"
+    """
+  :dorrit  => """
+    Dorrit can count a mussel bed at a glance. She wears one boot so that a pair lasts twice as
+    long. "There are two hundred and twelve in there, and I picked every one."
+    """
+  :edgar   => """
+    Edgar has the finest knife hand on the coast, and has been on the same bag of toffee since
+    autumn. "Mmf mmn," he says, with real feeling, pointing at the bucket and then at himself.
+    """
+  :fenna   => """
+    Fenna drew every chart of these caves, and has never been lost with her eyes open. "It's mine. I
+    can show you on the map exactly where I was being brilliant."
+    """
+  :gus     => """
+    Gus is so gentle that mussels let go for him. His other boot has a crab living in it, and he
+    doesn't like to say anything. "I'm terribly sorry, but I do think it's mine. Sorry."
+    """
+  :hester  => """
+    Hester can split a floe with one blow, just where she said she would. She wears the saucepan to
+    save time at supper. "It's mine. Does anybody want to discuss it?"
+    """
+  :ivo     => """
+    Ivo can work out where the fattest mussels will be from the moon and a bit of string, and is
+    always right. "It's mine, to four decimal places."
+    """
+}
+
+table triumph(who: Gatherer) -> Str {
+  :agatha  => "Agatha says that she never doubted it, and puts you on the rota for washing up."
+  :barnaby => "Barnaby is so startled by the applause that he has to be fetched back from the headland."
+  :cosmo   => "Cosmo gives a short talk on flippers. It's still going on at the next low tide."
+  :dorrit  => "Dorrit counts the mussels, gets one too few, and goes to have a word with a seal."
+  :edgar   => "Edgar makes a speech of thanks. Nobody gets a word of it, and there isn't a dry eye."
+  :fenna   => "Fenna marks the spot on her chart with a star, and walks off into the side of a sledge."
+  :gus     => "Gus apologizes to each of the others in turn, and then to the mussels."
+  :hester  => "Hester takes off her saucepan, for the first time in memory, and starts the supper in it."
+  :ivo     => "Ivo writes QED in the snow, steps back to admire it, and has to be hauled out by the hood."
+}
+
+pub fn epilogue(picker: Gatherer, was_named: Bool) -> Text {
+  reward = if was_named {
+    "The mussels are shared out, and you get the biggest. CASE SOLVED."
+  } else {
+    "The mussels are shared out. You get the one that didn't open."
+  }
+
+  "{triumph(picker)} {reward}"
 }
