@@ -69,8 +69,8 @@ pub table entrances(who: Gatherer) -> [Str; 5] {
   ]
 }
 
-// Two ways for each pair of heads to meet, or each pair of snacks to land.
-pub fn mishaps(marks: Marks) -> [Str; 2] {
+// The ways for a pair of heads to meet, or a pair of snacks to land. Mixed pairs come up most.
+pub fn mishaps(marks: Marks) -> List<Str> {
   match (marks.first, marks.second) {
     (:braid, :braid) => [
       "THWIP. Their braids tie themselves in a bow, and reel them in for a second go.",
@@ -79,10 +79,14 @@ pub fn mishaps(marks: Marks) -> [Str; 2] {
     (:braid, :bobble_hat) => [
       "FWUMP. The braid cracks like a whip, and takes the bobble hat off and puts it back.",
       "WHOP. One gets a mouthful of braid, and the other a mouthful of bobble.",
+      "ZZZT. Braid rubs on bobble hat, and a spark lights up two astonished faces.",
+      "TWANG. The braid snags the bobble, stretches a yard, and makes up its mind.",
     ]
     (:braid, :saucepan) => [
       "DING-A-LING. The braid catches the saucepan's handle, and rings it like a shop door.",
       "WHIRR. The braid winds round the saucepan, and starts it like a top.",
+      "TOCK. The braid lassoes the saucepan, and each of them shouts \"Got one!\"",
+      "BWONG. The saucepan comes off, rides the braid to the end, and is returned.",
     ]
     (:bobble_hat, :bobble_hat) => [
       "Pomf. Bobble meets bobble, very softly. Then the rest of them arrives.",
@@ -91,6 +95,8 @@ pub fn mishaps(marks: Marks) -> [Str; 2] {
     (:bobble_hat, :saucepan) => [
       "BOMMM. The bobble strikes the saucepan, and somebody far off comes in for dinner.",
       "DOINK. For a moment, the bobble hat and the saucepan are on the same head.",
+      "PLONK. The bobble jams in the saucepan, and comes out like a cork.",
+      "GONNG. The saucepan rings, and the bobble nods along for some time.",
     ]
     (:saucepan, :saucepan) => [
       "CLANG. Saucepan meets saucepan in a perfect fifth. Out at sea, a whale answers.",
@@ -103,10 +109,14 @@ pub fn mishaps(marks: Marks) -> [Str; 2] {
     (:sandwich, :pickle) => [
       "A pickle passes through a sandwich, briefly improving it, and both hit the pool.",
       "A sandwich sets sail across the pool, and is torpedoed by a pickle.",
+      "A sandwich goes in the pool, and a pickle goes in to save it.",
+      "A pickle and a sandwich make for the pool, where they can be together.",
     ]
     (:sandwich, :toffee) => [
       "A sandwich lands in the pool, and a toffee lands on it and sinks it.",
       "A toffee and a sandwich enter the pool, with very different amounts of splash.",
+      "A toffee sticks to a sandwich, and they roll into the pool like a wheel.",
+      "A sandwich opens in the air and floats down to the pool. The toffee has no such luck.",
     ]
     (:pickle, :pickle) => [
       "Two pickles dive into the pool in perfect unison.",
@@ -115,6 +125,8 @@ pub fn mishaps(marks: Marks) -> [Str; 2] {
     (:pickle, :toffee) => [
       "A pickle squirts into the pool, with a toffee in pursuit.",
       "Plip, says a toffee, in the pool. Plop, says a pickle.",
+      "A pickle bats a toffee into the pool, and runs after it.",
+      "A toffee drops in the pool. After a long, long wait, so does a pickle.",
     ]
     (:toffee, :toffee) => [
       "Two toffees ricochet for some time, and finish in the pool.",

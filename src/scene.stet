@@ -52,7 +52,7 @@ fn summary(marks: Marks) -> Text { "{marks.first.label} + {marks.second.label}" 
 pub fn report(descent: Descent, outcome: Outcome, since: Int) -> List<Text> {
   match outcome {
     :arrived => floods(descent, since) + look(descent)
-    :found(clue) => [finding(clue)] + floods(descent, since)
+    :found(clue) => [finding(clue), "  Noted: {summary(clue.marks)}"] + floods(descent, since)
     :waited => ["You wait. The sea doesn't."] + floods(descent, since)
     :caught_in(chamber) => [
       """
@@ -86,7 +86,7 @@ fn finding(clue: Clue) -> Text {
 
   first = in_turn(traces(clue.marks.first), clue.chamber)
   second = in_turn(traces(clue.marks.second), clue.chamber + 1)
-  "{opening} {first}. Beside that: {second}. (Noted: {summary(clue.marks)}.)"
+  "{opening} {first}. Beside that: {second}."
 }
 
 table traces(quirk: Quirk) -> [Str; 3] {
@@ -147,8 +147,19 @@ pub fn status(descent: Descent) -> Text {
     :hauled_out => "[Hauled out. Read your notes, then NAME someone.]"
     :inside(here) => {
       left = descent.minutes_left(here) else panic("the player is never under water")
-      warning = if left < search_minutes { " No time to search. Move!" } else { "" }
-      "[The {title(descent, here)} is dry for {minutes(left)} more.{warning}]"
+      "[The {title(descent, here)} has {minutes(left)} left.{warning(left)}]"
     }
+  }
+}
+
+fn warning(minutes_left: Int) -> Str {
+  if minutes_left < search_minutes {
+    " Knee deep. No time to search: move!"
+  } else if minutes_left < 2 * search_minutes {
+    " Ankle deep. Time for one search."
+  } else if minutes_left < 4 * search_minutes {
+    " Something is gurgling."
+  } else {
+    ""
   }
 }

@@ -27,13 +27,13 @@ test "a chamber shows its spots and its ways out" {
     "  up     to the Chapel (17 min)",
     "  right  to the Ballroom (5 min)",
   ]
-  expect line == "[The Pantry is dry for 11 minutes more.]"
+  expect line == "[The Pantry has 11 minutes left.]"
 }
 
 test "a search describes both marks, and notes them plainly" {
   expect told([:climb_down, :walk(0), :search(:floor)]).0
     == "You get down on the floor, faster than you meant to, and find a long skid made by one boot. "
-      + "Beside that: two clog tracks that part company. (Noted: one boot + clogs.)"
+      + "Beside that: two clog tracks that part company.\n  Noted: one boot + clogs"
 }
 
 test "every trace names its own quirk and no other" {
@@ -47,9 +47,10 @@ test "every trace names its own quirk and no other" {
 }
 
 test "the player is warned when a search would take too long" {
-  expect after_waiting(7, :wait).1 == "[The Ballroom is dry for 2 minutes more.]"
+  expect after_waiting(7, :wait).1
+    == "[The Ballroom has 2 minutes left. Ankle deep. Time for one search.]"
   expect after_waiting(8, :wait).1
-    == "[The Ballroom is dry for 1 minute more. No time to search. Move!]"
+    == "[The Ballroom has 1 minute left. Knee deep. No time to search: move!]"
 }
 
 test "a flood is reported when it happens" {
