@@ -76,8 +76,14 @@ pub fn Cave.neighbour(self, chamber: Int, direction: Direction) -> Int? {
 // Returns the minutes that it takes to walk between two chambers by the shortest way that stays
 // dry, setting off at `minute`. Returns none if the water cuts off every way.
 pub fn Cave.walking_time(self, from: Int, to: Int, minute: Int) -> Size? {
+  claim if result is some(minutes) and from != to { minutes > 0 and @is_dry(to, minute + minutes) }
+
   var reached = Set.of([from]), frontier: List<Int> = [from], elapsed: Size = 0
   while not frontier.is_empty() {
+    invariant every n in frontier {
+      if elapsed == 0 { n == from } else { @is_dry(n, minute + elapsed) }
+    }
+
     if frontier.has(to) { return elapsed }
     elapsed += move_minutes
     frontier = frontier.flat_map(n => Direction.all.filter_map(way => @neighbour(n, way)))

@@ -27,6 +27,9 @@ pub type Descent {
   pub readonly whereabouts: Whereabouts = :at_the_hole,
   pub readonly minute: Size = 0,
 }
+  // The player is never under water.
+  claim if @whereabouts is :inside(here) { @evidence.cave.is_dry(here, @minute) }
+  claim if @whereabouts is :at_the_hole { @minute == 0 }
 
 pub fn Descent.new(take evidence: Evidence) -> Descent { Descent { evidence } }
 
@@ -36,6 +39,27 @@ pub fn Descent.minutes_left(self, chamber: Int) -> Size? {
 }
 
 pub fn Descent.act(edit self, action: Action, evening: Evening) -> Outcome {
+  // Whatever is done takes time, and whatever is refused is free.
+  claim if result is :refused(_) { identical(self, old self) } else { @minute > old @minute }
+
+  // The notes only ever gain a true clue, from a chamber where the player stands and is still dry.
+  claim if result is :found(clue) {
+    identical(@evidence, Evidence { ..old @evidence, clues: old @evidence.clues + [clue] })
+      and action == :search(clue.spot)
+      and @whereabouts == :inside(clue.chamber)
+      and @whereabouts == old @whereabouts
+      and clue.marks == evening.collisions[clue.chamber].marks(clue.spot)
+  } else {
+    identical(@evidence, old @evidence)
+  }
+
+  // Only the water gets the player hauled out, and there's no way back down.
+  claim if old @whereabouts is :inside(here) and @whereabouts is :hauled_out {
+    not @evidence.cave.is_dry(here, @minute)
+  }
+
+  claim if old @whereabouts is :hauled_out { result is :refused(_) }
+
   match @whereabouts {
     :at_the_hole => if action is :climb_down { @climb_down() } else { :refused(:not_down_yet) }
     :hauled_out => :refused(:too_late)
@@ -49,12 +73,16 @@ pub fn Descent.act(edit self, action: Action, evening: Evening) -> Outcome {
 }
 
 fn Descent.climb_down(edit self) -> Outcome {
+  proved require @whereabouts == :at_the_hole
+
   @minute += move_minutes
   @whereabouts = :inside(@evidence.cave.lowest())
   :arrived
 }
 
 fn Descent.walk(edit self, here: Int, there: Int) -> Outcome {
+  proved require @whereabouts == :inside(here)
+
   if here == there { return :refused(:already_there) }
   minutes = @evidence.cave.walking_time(here, there, @minute) else return :refused(:cut_off)
   @minute += minutes
@@ -63,6 +91,8 @@ fn Descent.walk(edit self, here: Int, there: Int) -> Outcome {
 }
 
 fn Descent.search(edit self, here: Int, spot: Spot, evening: Evening) -> Outcome {
+  proved require @whereabouts == :inside(here)
+
   if @evidence.cave.chambers[here].room.spoiled == spot { return :refused(:spoiled(spot)) }
   if @evidence.marks(here, spot) is not none { return :refused(:searched(spot)) }
   if not @linger(here, search_minutes) { return :caught_in(here) }
@@ -74,6 +104,8 @@ fn Descent.search(edit self, here: Int, spot: Spot, evening: Evening) -> Outcome
 
 // Spends time in a chamber. Returns false if the water came first, and the player was hauled out.
 fn Descent.linger(edit self, here: Int, minutes: Size) -> Bool {
+  proved require @whereabouts == :inside(here)
+
   @minute += minutes
   if @evidence.cave.is_dry(here, @minute) { return true }
   @whereabouts = :hauled_out

@@ -25,6 +25,13 @@ pub fn Game.new(mystery: Mystery) -> Game {
 
 // Returns the paragraphs of the reply.
 pub fn Game.respond(edit self, command: Command) -> List<Text> {
+  // Thinking is free.
+  claim if command is :consult(_) { identical(self, old self) }
+
+  // The player wins by naming the picker, and in no other way.
+  claim if old @ending is none { (@ending == :won) == (command == :accuse(@evening.picker)) }
+  claim @evening == old @evening
+
   match command {
     :go(direction) => @go(direction)
     :go_to(chamber) => @act(:walk(chamber))
