@@ -1,7 +1,7 @@
 // All that the player knows, and what follows from it. Nothing here can see what really happened.
 import ./cast { Gatherer, Marks, Spot }
 import ./cave { Cave }
-import ./evening { Collision }
+import ./evening { Collision, Evening, buckets_stay_apart, carry }
 
 pub data Clue { chamber: Int, spot: Spot, marks: Marks }
 
@@ -12,34 +12,82 @@ pub data Evidence {
   clues: List<Clue> = [],
 }
 
+// Says whether an evening agrees with all that the player has been told and has found.
+pub spec fn Evidence.fits(self, evening: Evening) -> Bool {
+  collisions = evening.collisions
+  collisions.size == @cave.chambers.size
+    and @party.has(evening.picker)
+    and evening.bringer() == @bringer
+    and (every n in 0..collisions.size { @explains(collisions[n], n) })
+    and every higher in 0..collisions.size {
+      every lower in higher + 1..collisions.size {
+        if @cave.chambers[higher].level == @cave.chambers[lower].level {
+          are_apart(collisions[higher], collisions[lower])
+        }
+      }
+    }
+}
+
+pub spec fn Evidence.explains(self, collision: Collision, chamber: Int) -> Bool {
+  @party.has(collision.first) and @party.has(collision.second) and every clue in @clues {
+    if clue.chamber == chamber { collision.marks(clue.spot) == clue.marks }
+  }
+}
+
+pub spec fn are_apart(a: Collision, b: Collision) -> Bool {
+  a.first != b.first and a.first != b.second and a.second != b.first and a.second != b.second
+}
+
 pub fn Evidence.marks(self, chamber: Int, spot: Spot) -> Marks? {
   @clues.first_where(clue => clue.chamber == chamber and clue.spot == spot)?.marks
 }
 
 // Returns the collisions that would explain the marks found in a chamber, taken by itself.
 pub fn Evidence.explanations(self, chamber: Int) -> List<Collision> {
+  claim every collision: Collision { result.has(collision) == @explains(collision, chamber) }
+
   collisions_among(@party).filter(collision => {
     @clues.all(clue => clue.chamber != chamber or collision.marks(clue.spot) == clue.marks)
   })
 }
 
 fn collisions_among(party: [Gatherer]) -> List<Collision> {
-  var collisions = List<Collision>()
-  for first in party {
-    for second in party {
-      if Int(first) < Int(second) { collisions.push(Collision { first, second }) }
-    }
+  claim every collision: Collision {
+    result.has(collision) == (party.has(collision.first) and party.has(collision.second))
   }
 
-  collisions
+  party.flat_map(first => party.filter_map(second => {
+    if Int(first) < Int(second) { Collision { first, second } } else { none }
+  }))
 }
 
 // Returns everyone who could have filled the bucket, going by the clues so far.
-pub fn Evidence.suspects(self) -> List<Gatherer> { @holders_before(0) }
+pub fn Evidence.suspects(self) -> List<Gatherer> {
+  // Nobody who fits the evidence is left out. So if there's one suspect, nobody else fits.
+  claim every evening: Evening {
+    if @fits(evening) { result.has(evening.picker) }
+  }
+
+  @holders_before(0)
+}
 
 // Returns everyone who could have had the bucket just before the collision in a chamber.
 pub fn Evidence.holders_before(self, chamber: Int) -> List<Gatherer> {
+  claim every evening: Evening {
+    if chamber == 0 and @fits(evening) { result.has(evening.picker) }
+  }
+
   trails = @trails(chamber)
+  prove every evening: Evening {
+    if chamber == 0 and @fits(evening) { trails.any(trail => trail.holder == evening.picker) }
+  } by {
+    if trails.keys().first_where(trail => trail.follows(evening, @cave, 0)) is some(trail) {
+      if trail.holder != evening.picker {
+        buckets_stay_apart(evening.collisions, trail.holder, evening.picker)
+      }
+    }
+  }
+
   @party.filter(who => trails.any(trail => trail.holder == who))
 }
 
@@ -48,12 +96,43 @@ pub fn Evidence.holders_before(self, chamber: Int) -> List<Gatherer> {
 data Trail { holder: Gatherer, used: List<Collision> }
 
 fn Evidence.trails(self, chamber: Int) -> Set<Trail> {
+  require 0 <= chamber <= @cave.chambers.size
+  claim every evening: Evening {
+    if @fits(evening) {
+      result.keys().any(trail => trail.follows(evening, @cave, chamber))
+    }
+  }
+
   if chamber == @cave.chambers.size { return Set.of([Trail { holder: @bringer, used: [] }]) }
 
-  explanations = @explanations(chamber)
-  leaves_level = @cave.is_highest_on_level(chamber)
-  Set.of(@trails(chamber + 1).keys().flat_map(trail => {
-    explanations
+  later = @trails(chamber + 1).keys()
+  trails = extend(later, @explanations(chamber), @cave.is_highest_on_level(chamber))
+  prove every evening: Evening {
+    if @fits(evening) {
+      trails.keys().any(trail => trail.follows(evening, @cave, chamber))
+    }
+  } by {
+    if later.first_where(trail => trail.follows(evening, @cave, chamber + 1)) is some(trail) {
+      still_follows(self, evening, chamber, trail)
+      prove trails.has(
+        trail.back_through(evening.collisions[chamber], @cave.is_highest_on_level(chamber))
+      )
+    }
+  }
+
+  trails
+}
+
+// Takes each trail back through each collision that it allows.
+fn extend(trails: [Trail], collisions: [Collision], leaves_level: Bool) -> Set<Trail> {
+  claim every trail in trails {
+    every collision in collisions {
+      if trail.allows(collision) { result.has(trail.back_through(collision, leaves_level)) }
+    }
+  }
+
+  Set.of(trails.flat_map(trail => {
+    collisions
       .filter(collision => trail.allows(collision))
       .map(collision => trail.back_through(collision, leaves_level))
   }))
@@ -68,4 +147,25 @@ fn Trail.back_through(self, collision: Collision, leaves_level: Bool) -> Trail {
     holder: collision.passes_on(@holder),
     used: if leaves_level { [] } else { [collision] + @used },
   }
+}
+
+// Says whether this is the trail that an evening really took, from a chamber onward.
+spec fn Trail.follows(self, evening: Evening, cave: Cave, chamber: Int) -> Bool {
+  0 <= chamber
+    and chamber + @used.size <= evening.collisions.size == cave.chambers.size
+    and carry(evening.collisions[chamber..], @holder) == evening.bringer()
+    and every i in 0..@used.size {
+      chamber > 0
+        and @used[i] == evening.collisions[chamber + i]
+        and cave.chambers[chamber + i].level == cave.chambers[chamber - 1].level
+    }
+}
+
+// The true trail is never thrown away.
+proof fn still_follows(evidence: Evidence, evening: Evening, chamber: Int, trail: Trail) {
+  require 0 <= chamber < evening.collisions.size
+  require evidence.fits(evening), trail.follows(evening, evidence.cave, chamber + 1)
+  claim trail.allows(evening.collisions[chamber])
+  claim trail.back_through(evening.collisions[chamber], evidence.cave.is_highest_on_level(chamber))
+    .follows(evening, evidence.cave, chamber)
 }
