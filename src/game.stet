@@ -85,7 +85,7 @@ fn answer(question: Question, descent: Descent) -> List<Text> {
     :cast => [notebook.cast_list(evidence.party)]
     :ask(who) => [story.boast(who)]
     :think(who) => thinking.think_about(who, evidence)
-    :hint => [thinking.hint(descent)]
+    :hint => thinking.hint(descent)
     :help => story.help(evidence)
     :unclear(muddle) => [clarification(muddle, evidence.party)]
   }

@@ -1,5 +1,7 @@
 import ./cave { Tide }
 import ./command
+import ./evening { Collision }
+import ./prose
 import ./samples { no_clues, small_cave, small_evening }
 
 fn small_game() -> Game {
@@ -71,4 +73,63 @@ test "doing as the hints say wins, and stays dry" {
   }
 
   expect game.ending == :won and game.descent.whereabouts is :inside(_)
+}
+
+type Word =
+  | up
+  | down
+  | left
+  | right
+  | wall
+  | floor
+  | pool
+  | wait
+  | look
+  | map
+  | notes
+  | cast
+  | hint
+  | help
+
+type Position = Int where 0 <= it < 15
+type Keystrokes = say(Word) | go_to(Position) | think(Position) | ask(Position)
+
+fn Keystrokes.line(self, dealt: Mystery) -> Text {
+  match self {
+    :say(word) => word.name
+    :go_to(n) => "go {dealt.cave.chambers[n % dealt.cave.chambers.size].room.name}"
+    :think(n) => "think {dealt.party[n % dealt.party.size].name}"
+    :ask(n) => "ask {dealt.party[n % dealt.party.size].name}"
+  }
+}
+
+test "however the player blunders, the picker stays a suspect and replies fit the screen" (
+  tide: Tide,
+  number: Int,
+  typing: List<Keystrokes>,
+) {
+  set_time_limit(120s)
+  dealt = mystery.deal(tide, number)
+  var game = Game(dealt)
+  for line in ["down"] + typing.map(keys => keys.line(dealt)) + ["notes", "hint", "give up"] {
+    reply = game.respond(command.parse(line, game.descent.evidence))
+    shown = prose.page(reply + [scene.status(game.descent)])
+    expect shown.lines().all(row => row.size < 80)
+  }
+
+  expect game.descent.evidence.suspects().has(dealt.evening.picker)
+}
+
+test "until a search tells them apart, two evenings look the same" (typing: List<Keystrokes>) {
+  dealt = Mystery { cave: small_cave(), party: no_clues().party, evening: small_evening() }
+  var other = copy dealt
+  other.evening.picker = :barnaby
+  other.evening.collisions[0] = Collision(:barnaby, :edgar)
+
+  var game = Game(dealt), other_game = Game(other)
+  for line in ["down"] + typing.map(keys => keys.line(dealt)) {
+    (reply, other_reply) = (game.enter(line), other_game.enter(line))
+    if game.descent.evidence.clues.any(clue => clue.chamber == 0 and clue.spot != :wall) { return }
+    expect reply == other_reply
+  }
 }

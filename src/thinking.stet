@@ -38,21 +38,24 @@ fn alibi(who: Gatherer, evidence: Evidence, chamber: Int) -> Text {
 }
 
 // Says how far back the bucket has been traced, and what the detective would do next.
-pub fn hint(descent: Descent) -> Text {
+pub fn hint(descent: Descent) -> List<Text> {
   evidence = descent.evidence
   match detective.progress(evidence) {
-    :solved(picker) =>
-      "You have enough. Only one person fits. Try: NAME {picker.title.upper_ascii()}"
+    :solved(picker) => ["You have enough. Only one person fits.", advice("name {picker.name}")]
     :tracing(level, holder) => {
       known = "{holder.title} carried the bucket out of level {level + 1}."
-      action = detective.next_action(descent) else return """
-        {known} Who carried it in is past settling now, so you'll have to gamble. So far, the picker
-        could be {any_of(evidence.suspects())}.
-        """
-      "{known} Who carried it in? Try: {wording(action, evidence).upper_ascii()}"
+      if detective.next_action(descent) is some(action) {
+        return ["{known} Who carried it in?", advice(wording(action, evidence))]
+      }
+
+      gamble = "Who carried it in is past settling now, so you'll have to gamble."
+      ["{known} {gamble} So far, the picker could be {any_of(evidence.suspects())}."]
     }
   }
 }
+
+// A command gets a line of its own, so that it's never wrapped.
+fn advice(command: Str) -> Text { "  Try: {command.upper_ascii()}" }
 
 fn wording(action: Action, evidence: Evidence) -> Text {
   match action {

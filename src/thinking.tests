@@ -21,12 +21,14 @@ test "someone whose marks are all there is ruled out if nobody could be the othe
 }
 
 test "a hint follows the trail as far as it's certain" {
-  expect hint(after([])) == "Cosmo carried the bucket out of level 2. Who carried it in? Try: DOWN"
+  expect hint(after([]))
+    == ["Cosmo carried the bucket out of level 2. Who carried it in?", "  Try: DOWN"]
   expect hint(after([:climb_down, :search(:pool)]))
-    == "Edgar carried the bucket out of level 1. Who carried it in? Try: GO LIBRARY"
+    == ["Edgar carried the bucket out of level 1. Who carried it in?", "  Try: GO LIBRARY"]
 }
 
 test "a hint admits it when the clues are gone" {
   actions: List<Action> = [:climb_down, :search(:pool), :walk(0), :search(:wall)]
-  expect hint(after(actions + List.filled(30, Action.wait))).ends_with("Agatha, Barnaby or Cosmo.")
+  expect hint(after(actions + List.filled(30, Action.wait)))[0]
+    .ends_with("Agatha, Barnaby or Cosmo.")
 }
