@@ -51,7 +51,7 @@ test "directions follow the passages" {
 test "someone who was hauled out can't go back, but can still win" {
   var game = small_game()
   expect game.enter("down" + ", wait".repeat(11)).contains("hauled out")
-  expect game.enter("down").contains("hidden the rope")
+  expect game.enter("down").contains("get off the rope")
   expect game.enter("name agatha").contains("you are RIGHT")
 }
 

@@ -10,7 +10,7 @@ import ./rooms
 pub fn look(descent: Descent) -> List<Text> {
   match descent.whereabouts {
     :at_the_hole => ["You stand at the hole in the ice. A rope leads down into the dark."]
-    :hauled_out => ["You lie on the ice in a spreading puddle. The hole is full of sea."]
+    :hauled_out => ["You lie on the ice in a spreading puddle. Two people are sitting on the rope."]
     :inside(here) => {
       chamber = descent.evidence.cave.chambers[here]
       [
@@ -69,7 +69,7 @@ pub fn report(descent: Descent, outcome: Outcome, since: Int) -> List<Text> {
 fn excuse(refusal: Refusal) -> Text {
   match refusal {
     :not_down_yet => "You're still on top of the ice. Type DOWN to take the rope."
-    :too_late => "They have hidden the rope. All that's left is to NAME someone."
+    :too_late => "Nobody will get off the rope. All that's left is to NAME someone."
     :already_there => "You're already there."
     :cut_off => "The sea got there first. There's no dry way."
     :spoiled(spot) => "The {spot.name} here has kept no marks, so you save your time."

@@ -28,9 +28,9 @@ pub fn opening(evidence: Evidence) -> List<Text> {
 fn method(evidence: Evidence) -> Text {
   """
     Every chamber saw one collision, and the lowest came last. Both people left a mark on the wall,
-    the floor and the pool. Nobody collided twice on one level, and somebody may have missed
-    everyone. So begin at the bottom: find whom {evidence.bringer.title} hit, for that's who had the
-    bucket before. Then follow that person on the level above, and so on to the top.
+    the floor and the pool. Nobody collided twice on one level, and anyone who missed everybody there
+    kept their bucket. So begin at the bottom: find whom {evidence.bringer.title} hit, for that's who
+    had the bucket before. Then follow that person on the level above, and so on to the top.
     """
 }
 
