@@ -15,3 +15,19 @@
    hauled out, and I keep my notes.
 6. I win if I name the true picker, and only then.
 7. The replay shows every collision, in order, and agrees with the clues and the verdict.
+
+## Other rules
+- The rope takes a minute, and leads only to the lowest chamber. There's no climbing out: the picker
+  is named from wherever the player is.
+- A chamber with 2 minutes left can still be searched, and one with 0 can still be left. A search
+  that the water interrupts finds nothing.
+- A walk takes the shortest dry way. One that has no dry way is refused, as is a search of a spot
+  that's spoiled or already searched, and those cost nothing.
+- Some chambers have one spoiled spot, which the map shows from the start.
+- Every chamber below the top level has a passage to one that floods later.
+- The two marks on a spot come in a fixed order, which doesn't say who left which.
+- The bucket changes hands on every level, or all but one. It may come back to its picker.
+- `think` takes each chamber by itself. `hint` also reasons by elimination across a level, and names
+  the picker once only one fits.
+- An empty line is `look`. The end of the input is `quit`. Winning, losing and quitting all exit
+  with 0.
