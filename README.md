@@ -54,7 +54,8 @@ Names can be cut short, as in `s w`, `t c` and `go arm`, except after `name`.
 against the same tide, and has to be left with the true picker as the only suspect. Otherwise the
 case is thrown back. The hints come from that detective, so following them from the start wins.
 
-**Only tested:** that dealing ends and obeys the cave's rules, that every suspect really does fit
-(against a brute-force model), the exact costs and routes, that what's possible isn't refused, that
-there's always a dry way uphill, that replies give nothing away, reading your typing, and all the
-wording, including the map, the verdict and the replay.
+**Only tested:** that dealing ends and obeys the cave's rules, that a collision swaps the right two
+buckets, that every suspect really does fit (against a brute-force model), the exact costs and
+routes, that what's possible isn't refused, that there's always a dry way uphill, that replies give
+nothing away, reading your typing, and all the wording, including the map, the verdict and the
+replay.

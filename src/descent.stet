@@ -58,6 +58,7 @@ pub fn Descent.act(edit self, action: Action, evening: Evening) -> Outcome {
     not @evidence.cave.is_dry(here, @minute)
   }
 
+  claim if old @whereabouts is :at_the_hole { @whereabouts is not :hauled_out }
   claim if old @whereabouts is :hauled_out { result is :refused(_) }
 
   match @whereabouts {
