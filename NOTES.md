@@ -17,6 +17,7 @@
 7. The replay shows every collision, in order, and agrees with the clues and the verdict.
 
 ## Other rules
+- A tide and a case number give the same case in every version of the game.
 - The rope takes a minute, and leads only to the lowest chamber. There's no climbing out: the picker
   is named from wherever the player is.
 - A chamber with 2 minutes left can still be searched, and one with 0 can still be left. A search

@@ -12,6 +12,20 @@ test "a fresh case says how to play it again" with scenarios {
   })
 }
 
+test "the options choose the same case as ever, and the tide is ordinary by default"
+    with scenarios {
+  with_game(() => {
+    (options, journey) = each(
+      ("--case 42 --tide neap", "Fenna > Barnaby > Agatha > Fenna"),
+      ("--case 42", "Edgar > Agatha > Gus > Cosmo"),
+      ("--case 42 --tide ordinary", "Edgar > Agatha > Gus > Cosmo"),
+      ("--case 42 --tide spring", "Cosmo > Barnaby > Gus > Agatha > Ivo"),
+    )
+    played = run_command(options, input: "give up\n")
+    expect played.stdout.lines().has("The bucket's journey: {journey}.")
+  })
+}
+
 test "the end of the input ends the game, with no spoiler" with scenarios {
   with_game(() => {
     ended = run_command("--case 1", input: "down")

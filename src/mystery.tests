@@ -1,3 +1,5 @@
+import codec
+import sha256
 import ./cast { Spot }
 import ./evidence { Clue }
 import ./samples { no_clues, small_cave, small_evening }
@@ -6,6 +8,52 @@ test "a case's number and tide decide the case" {
   tide = each(Tide.all)
   expect deal(tide, 7) == deal(tide, 7)
   expect deal(tide, 7) != deal(tide, 8)
+}
+
+// Writes out all that makes a case what it is, and none of the game's wording.
+fn Mystery.record(self) -> List<Text> {
+  party = @party.map(who => who.name).join(" ")
+  var lines: List<Text> = ["{@evening.picker.name} of {party}"]
+  for n, chamber in @cave.chambers {
+    collision = @evening.collisions[n]
+    climb = if chamber.has_climb { " climb" } else { "" }
+    spoiled = chamber.room.spoiled.map(spot => " no {spot.name}") else ""
+    place = "{chamber.level},{chamber.column} {chamber.room.name}{climb}{spoiled}"
+    lines.push("{place}: {collision.first.name} {collision.second.name}")
+  }
+
+  lines
+}
+
+// People have passed these numbers to their friends, so the next two tests aren't to be brought up
+// to date. The dealing, the detective, the tides and the order of the tables all decide a case.
+test "case 42 is the case that it has always been" {
+  expect deal(:neap, 42).record() == [
+    "fenna of agatha barnaby dorrit edgar fenna",
+    "0,0 alley: barnaby fenna",
+    "0,1 organ: agatha dorrit",
+    "1,0 bakery climb no floor: agatha barnaby",
+    "1,1 scullery no wall: dorrit fenna",
+    "2,1 theatre climb: barnaby dorrit",
+    "2,0 ballroom climb: agatha fenna",
+  ]
+}
+
+// A change to the detective may throw back only a few cases, so it takes many to notice one.
+test "no case number has started to give another case" {
+  set_time_limit(120s)
+  (tide, fingerprint) = each(
+    (Tide.neap, "dc317193432a928f"),
+    (Tide.ordinary, "4663aea9cba3d517"),
+    (Tide.spring, "35898fed8f110af5"),
+  )
+  expect fingerprint_of_cases(tide) == fingerprint
+}
+
+fn fingerprint_of_cases(tide: Tide) -> Text {
+  numbers = List.filled_by(200, n => n + 1) + [0, -1, 99_999, Int.max_value(), Int.min_value()]
+  records = numbers.flat_map(number => deal(tide, number).record())
+  codec.hex(sha256.sha256(records.join("\n"))[..8])
 }
 
 test "each chamber has a collision, and nobody has two on a level" (tide: Tide, seed: Int) {
