@@ -17,6 +17,8 @@ Climb down, read the wreckage, and trace the bucket back uphill before the tide 
 | `ordinary` (the default) | 7 | 4 levels of 3 | 5 minutes |
 | `spring` | 8 | 5 levels of 3 | 4 minutes |
 
+On every tide, the lowest chamber stays dry for the first 11 minutes.
+
 ## How to play
 Every chamber saw one collision, and nobody collided twice on a level. Both people left a mark on
 the wall (their heads), the floor (their feet) and the pool (their snacks). You know who came up

@@ -52,6 +52,20 @@ pub proof fn water_rises(cave: Cave, higher: Int, lower: Int, minute: Int, later
   claim if cave.is_dry(lower, later) { cave.is_dry(lower, minute) and cave.is_dry(higher, later) }
 }
 
+// The timetable in README.md. The numbers are repeated here so that a slip in `Tide` is refused.
+pub proof fn water_keeps_time(cave: Cave, chamber: Int, minute: Int) {
+  require 0 <= chamber < cave.chambers.size
+
+  spec pace = match cave.tide {
+    :neap => 6
+    :ordinary => 5
+    :spring => 4
+  }
+
+  spec chambers_below = cave.chambers.size - 1 - chamber
+  claim cave.is_dry(chamber, minute) == (minute <= 11 + pace * chambers_below)
+}
+
 pub fn Cave.is_highest_on_level(self, chamber: Int) -> Bool {
   chamber == 0 or @chambers[chamber - 1].level != @chambers[chamber].level
 }

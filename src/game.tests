@@ -55,6 +55,33 @@ test "someone who was hauled out can't go back, but can still win" {
   expect game.enter("name agatha").contains("you are RIGHT")
 }
 
+test "each tide has the party, the cave and the timetable that README.md gives" {
+  (tide, gatherers, levels, width, pace) =
+    each((Tide.neap, 5, 3, 2, 6), (Tide.ordinary, 7, 4, 3, 5), (Tide.spring, 8, 5, 3, 4))
+  dealt = mystery.deal(tide, 1)
+  chambers = dealt.cave.chambers
+  expect dealt.party.size == gatherers
+  expect chambers.map(chamber => Int(chamber.level))
+    == List.filled_by(levels * width, n => n / width)
+
+  // Sit in the highest chamber, and note the minute at which each one is said to go.
+  var game = Game(dealt), losses = List<(Int, Text)>()
+  _ = game.enter("down, go {chambers[0].room.name}")
+  while game.descent.whereabouts is :inside(_) {
+    reply = game.enter("wait")
+    for chamber in chambers {
+      title = chamber.room.title
+      if reply.contains("sea takes the {title}.") or reply.contains("sea walks into the {title} ") {
+        losses.push((game.descent.minute, title))
+      }
+    }
+  }
+
+  lowest_first = chambers.reversed()
+  expect losses
+    == List.filled_by(chambers.size, n => (12 + n * pace, "{lowest_first[n].room.title}"))
+}
+
 test "questions change nothing" (question: Question) {
   var game = small_game()
   _ = game.enter(each("look", "down, search wall", "down" + ", wait".repeat(11)))
