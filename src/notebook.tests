@@ -1,5 +1,7 @@
+import ./cave { Tide }
 import ./descent { Action }
-import ./samples { after, no_clues }
+import ./mystery
+import ./samples { after, no_clues, wanderings }
 
 test "the cast list gives each gatherer's quirks" {
   expect cast_list([:agatha, :edgar]).lines() == [
@@ -18,6 +20,71 @@ test "the chart shows the player, the water, the climbs and what's spoiled" {
     "            5 min             flooded",
     "            pool spoiled",
   ]
+}
+
+test "the chart draws no climb where there is none" {
+  var evidence = no_clues()
+  evidence.cave.chambers[2].has_climb = false
+  expect chart(Descent(evidence)).lines()[2] == "                                |"
+}
+
+// What a player can read off the chart about one chamber.
+data Sketch {
+  row: Int,
+  place_in_row: Int,
+  has_player: Bool,
+  is_wavy: Bool,
+  has_line_up: Bool,
+  has_line_right: Bool,
+  time: Text,
+  remark: Text,
+}
+
+// Finds a chamber by its name, and reads what's above it, beside it and below it.
+fn read_chart(drawn: Str, title: Str) -> Sketch {
+  lines = drawn.lines()
+  at = lines.find_where(line => line.contains(title)) else panic("the chart names every chamber")
+  place_in_row = (lines[at].find_bytes(title) else 0) / column_width
+  name = cell(lines, at, place_in_row)
+  below_time = lines.get(at + 2) else ""
+  Sketch {
+    row: lines[at].words().get(1)?.to_int() else panic("a row begins with its level"),
+    place_in_row,
+    has_player: name.starts_with("{title} (YOU)"),
+    is_wavy: name.starts_with("~{title}~"),
+    has_line_up: cell(lines, at - 1, place_in_row) == "|",
+    has_line_right: name.ends_with("-"),
+    time: cell(lines, at + 1, place_in_row),
+    remark: if below_time.contains("|") { "" } else { cell(lines, at + 2, place_in_row) },
+  }
+}
+
+fn cell(lines: [Str], row: Int, place_in_row: Int) -> Text {
+  start = 12 + place_in_row * column_width
+  line = (lines.get(row) else "").pad_end(start + column_width)
+  line[start..start + column_width].trim()
+}
+
+test "all through a trip, the chart shows the cave as it is" (tide: Tide, number: Int) {
+  set_time_limit(120s)
+  dealt = mystery.deal(tide, number)
+  for descent in wanderings(dealt, number) {
+    drawn = chart(descent)
+    expect drawn.count("|") == dealt.cave.chambers.count(chamber => chamber.has_climb)
+    for n, chamber in dealt.cave.chambers {
+      left = dealt.cave.last_dry_minute(n) - descent.minute
+      expect read_chart(drawn, chamber.room.title) == Sketch {
+        row: chamber.level + 1,
+        place_in_row: chamber.column,
+        has_player: descent.whereabouts == :inside(n),
+        is_wavy: left < 0,
+        has_line_up: dealt.cave.neighbour(n, :up) is not none,
+        has_line_right: chamber.column < tide.width - 1,
+        time: if left < 0 { "flooded" } else { "{left} min" },
+        remark: chamber.room.spoiled.map(spot => "{spot.name} spoiled") else "",
+      }
+    }
+  }
 }
 
 test "the notes list what was found, lowest level first" {

@@ -1,8 +1,12 @@
-// A small case that's written out by hand, for the tests of several modules.
+// A small case that's written out by hand, and trips through dealt ones, for the tests of several
+// modules.
+import random
+import ./cast { Spot }
 import ./cave { Cave, Chamber }
 import ./descent { Action, Descent }
 import ./evening { Collision, Evening }
 import ./evidence { Evidence }
+import ./mystery { Mystery }
 
 // Each chamber's number and last dry minute:
 //
@@ -46,4 +50,25 @@ pub fn after(actions: [Action]) -> Descent {
   var descent = Descent(no_clues())
   for action in actions { _ = descent.act(action, small_evening()) }
   descent
+}
+
+// Returns each state of an aimless trip, from the hole to being hauled out. It mostly leaves a
+// chamber in time, so that it sees the upper levels and the late floods too.
+pub fn wanderings(dealt: Mystery, seed: Int) -> List<Descent> {
+  var rng = random.new(seed), descent = Descent(dealt.briefing())
+  var states: List<Descent> = [descent]
+  _ = descent.act(:climb_down, dealt.evening)
+  states.push(descent)
+  while descent.whereabouts is :inside(here) {
+    is_wet = (descent.minutes_left(here) else 0) < 2
+    action: Action = match rng.below(10) {
+      0 => :wait
+      1..=6 if not is_wet => :search(Spot.all[rng.below(3)])
+      else => :walk((here + rng.between(-3, 2)).clamp(0, dealt.cave.lowest()))
+    }
+
+    if descent.act(action, dealt.evening) is not :refused(_) { states.push(descent) }
+  }
+
+  states
 }
