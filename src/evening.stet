@@ -17,6 +17,9 @@ pub fn Collision.involves(self, who: Gatherer) -> Bool { @first == who or @secon
 
 // Returns who gets up with the bucket that `holder` was carrying.
 pub fn Collision.passes_on(self, holder: Gatherer) -> Gatherer {
+  // The two who fell swap buckets, and everyone else keeps theirs.
+  claim if @involves(holder) { @involves(result) and result != holder } else { result == holder }
+
   if holder == @first { @second } else if holder == @second { @first } else { holder }
 }
 
