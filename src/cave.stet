@@ -21,12 +21,21 @@ pub type Direction = up | down | left | right
 pub data Cave { tide: Tide, chambers: List<Chamber> } where chambers.size > 0
 
 pub fn Cave.dig(tide: Tide, edit rng: Rng) -> Cave {
+  claim result.tide == tide and result.chambers.size == tide.levels * tide.width
+  claim every n, chamber in result.chambers { chamber.level == n / tide.width }
+
   var rooms = Room.all.list(), chambers = List<Chamber>()
   rng.shuffle(edit rooms)
   for level in 0..tide.levels {
+    invariant chambers.size == level * tide.width
+    invariant every n, chamber in chambers { chamber.level == n / tide.width }
+
     var columns = List.filled_by(tide.width, column => column)
     rng.shuffle(edit columns)
     for rank, column in columns {
+      invariant chambers.size == level * tide.width + rank
+      invariant every n, chamber in chambers { chamber.level == n / tide.width }
+
       // A chamber with no higher neighbour always gets a climb, so that it isn't a trap.
       has_higher_neighbour = columns[..rank].any(higher => (higher - column).abs() == 1)
       has_climb = level > 0 and (not has_higher_neighbour or rng.below(2) == 0)

@@ -53,6 +53,9 @@ pub fn Descent.act(edit self, action: Action, evening: Evening) -> Outcome {
     identical(@evidence, old @evidence)
   }
 
+  // No search rules out what really happened.
+  claim if (old @evidence).fits(evening) { @evidence.fits(evening) }
+
   // Only the water gets the player hauled out, and there's no way back down.
   claim if old @whereabouts is :inside(here) and @whereabouts is :hauled_out {
     not @evidence.cave.is_dry(here, @minute)

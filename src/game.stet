@@ -18,8 +18,12 @@ pub type Game {
   pub readonly descent: Descent,
   pub readonly ending: Ending? = none,
 }
+  // What really happened fits the evidence, from the deal and after every command.
+  claim @descent.evidence.fits(@evening)
 
 pub fn Game.new(mystery: Mystery) -> Game {
+  proved require mystery.briefing().fits(mystery.evening)
+
   Game { evening: mystery.evening, descent: Descent(mystery.briefing()) }
 }
 

@@ -5,12 +5,13 @@ import ./cave { Cave, Tide }
 import ./descent { Descent }
 import ./detective
 import ./evening { Collision, Evening }
-import ./evidence { Evidence }
+import ./evidence { Evidence, are_apart }
 
 pub data Mystery { cave: Cave, party: List<Gatherer>, evening: Evening }
 
 // The same tide and number always give the same case.
 pub fn deal(tide: Tide, number: Int) -> Mystery {
+  claim result.briefing().fits(result.evening)
   claim result.is_fair()
 
   var rng = random.stream(number, Int(tide))
@@ -21,17 +22,56 @@ pub fn deal(tide: Tide, number: Int) -> Mystery {
 }
 
 fn invent(tide: Tide, edit rng: Rng) -> Mystery {
+  claim result.briefing().fits(result.evening)
+
   cave = Cave.dig(tide, edit rng)
-  party = rng.sample(Gatherer.all, tide.party_size).sorted_by(who => Int(who))
+  party = choose_party(tide.party_size, edit rng)
   var collisions = List<Collision>()
-  for _ in 0..tide.levels {
-    // Pairing off a shuffled party means that nobody collides twice on a level.
-    var order = copy party
-    rng.shuffle(edit order)
-    for pair in order[..2 * tide.width].chunks(2) { collisions.push(Collision(pair[0], pair[1])) }
+  for level in 0..tide.levels {
+    invariant collisions.size == level * tide.width
+    invariant every collision in collisions {
+      party.has(collision.first) and party.has(collision.second)
+    }
+
+    invariant every lower in 0..collisions.size {
+      every higher in 0..lower {
+        if higher / tide.width == lower / tide.width {
+          are_apart(collisions[higher], collisions[lower])
+        }
+      }
+    }
+
+    collisions.append(pair_off(party, tide.width, edit rng))
   }
 
   Mystery { cave, party, evening: Evening { picker: party[rng.below(party.size)], collisions } }
+}
+
+spec fn are_different(people: [Gatherer]) -> Bool {
+  every j in 0..people.size {
+    every i in 0..j { people[i] != people[j] }
+  }
+}
+
+fn choose_party(size: Size, edit rng: Rng) -> List<Gatherer> {
+  claim are_different(result)
+
+  rng.sample(Gatherer.all, size).sorted_by(who => Int(who))
+}
+
+// Returns the collisions of one level, where nobody collides twice.
+fn pair_off(party: [Gatherer], count: Size, edit rng: Rng) -> List<Collision> {
+  proved require are_different(party)
+  claim result.size == count
+  claim every collision in result { party.has(collision.first) and party.has(collision.second) }
+  claim every j in 0..count {
+    every i in 0..j { are_apart(result[i], result[j]) }
+  }
+
+  var order = copy party
+  rng.shuffle(edit order)
+  prove are_different(order)
+  List.filled_by(count, n => Collision(order[2 * n], order[2 * n + 1]))
 }
 
 // Returns what the player knows before climbing down.
