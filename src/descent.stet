@@ -3,6 +3,7 @@ import ./cast { Spot }
 import ./cave { move_minutes }
 import ./evening { Evening }
 import ./evidence { Clue, Evidence }
+import ./rules
 
 pub const search_minutes = 2
 pub const wait_minutes = 1
@@ -39,6 +40,12 @@ pub fn Descent.minutes_left(self, chamber: Int) -> Size? {
 }
 
 pub fn Descent.act(edit self, action: Action, evening: Evening) -> Outcome {
+  // Just what's possible is done, at just its cost, and the outcome says what happened.
+  claim rules.is_step(old self, action, self, evening)
+  claim (result is :refused(_)) == not rules.is_possible(old self, action)
+  claim (result is :caught_in(_))
+    == (@whereabouts is :hauled_out and old @whereabouts is :inside(_))
+
   // Whatever is done takes time, and whatever is refused is free.
   claim if result is :refused(_) { identical(self, old self) } else { @minute > old @minute }
 

@@ -7,6 +7,7 @@ import ./evening { Evening }
 import ./mystery { Mystery }
 import ./notebook
 import ./replay
+import ./rules
 import ./scene
 import ./story
 import ./thinking
@@ -32,9 +33,28 @@ pub fn Game.respond(edit self, command: Command) -> List<Text> {
   // Thinking is free.
   claim if command is :consult(_) { identical(self, old self) }
 
+  // Each command does what it says and no more.
+  claim match action_meant(command, old @descent) {
+    some(action) => rules.is_step(old @descent, action, @descent, @evening)
+    none => identical(@descent, old @descent)
+  }
+
+  // Unless they ask to wait, nobody loses time just to be where they were and know what they knew.
+  claim if command is not :wait and @descent.minute != old @descent.minute {
+    @descent.whereabouts != old @descent.whereabouts
+      or @descent.evidence.clues.size > old @descent.evidence.clues.size
+  }
+
   // The player wins by naming the picker, and in no other way.
   claim if old @ending is none { (@ending == :won) == (command == :accuse(@evening.picker)) }
   claim @evening == old @evening
+
+  // Only a name, giving up or quitting ends the game. Being hauled out doesn't.
+  claim match command {
+    :accuse(_) | :give_up => @ending is some(:won | :lost)
+    :quit => @ending == :left
+    else => @ending == old @ending
+  }
 
   match command {
     :go(direction) => @go(direction)
@@ -48,6 +68,19 @@ pub fn Game.respond(edit self, command: Command) -> List<Text> {
       @ending = :left
       ["You slip away home. Behind you, the argument goes on."]
     }
+  }
+}
+
+spec fn action_meant(command: Command, descent: Descent) -> Action? {
+  match command {
+    :go(direction) => match descent.whereabouts {
+      :inside(here) => :walk(try descent.evidence.cave.neighbour(here, direction))
+      :at_the_hole | :hauled_out => if direction is :down { :climb_down } else { none }
+    }
+    :go_to(chamber) => :walk(chamber)
+    :search(spot) => :search(spot)
+    :wait => :wait
+    :consult(_) | :accuse(_) | :give_up | :quit => none
   }
 }
 
