@@ -29,7 +29,10 @@ pub type Descent {
   pub readonly minute: Size = 0,
 }
   // The player is never under water.
-  claim if @whereabouts is :inside(here) { @evidence.cave.is_dry(here, @minute) }
+  claim if @whereabouts is :inside(here) {
+    0 <= here < @evidence.cave.chambers.size and @evidence.cave.is_dry(here, @minute)
+  }
+
   claim if @whereabouts is :at_the_hole { @minute == 0 }
 
 pub fn Descent.new(take evidence: Evidence) -> Descent { Descent { evidence } }

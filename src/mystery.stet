@@ -6,13 +6,46 @@ import ./descent { Descent }
 import ./detective
 import ./evening { Collision, Evening }
 import ./evidence { Evidence, are_apart }
+import ./rules
 
 pub data Mystery { cave: Cave, party: List<Gatherer>, evening: Evening }
+
+// The player at the hole, and then after each step.
+pub spec data Trip { stops: List<Descent> }
+
+// Says whether a trip gets enough clues, before they flood and without guessing.
+pub spec fn Mystery.is_solved_by(self, stops: [Descent]) -> Bool {
+  end = stops.last() else return false
+  @is_guessless(stops)
+    and end.whereabouts is not :hauled_out
+    // Exactly one person fits the evidence, and it's the picker.
+    and end.evidence.fits(@evening)
+    and every other: Evening {
+      if end.evidence.fits(other) { other.picker == @evening.picker }
+    }
+}
+
+// Says whether a trip starts with just the briefing and keeps to the rules, and each of its steps
+// was chosen from nothing but what the player knew by then.
+pub spec fn Mystery.is_guessless(self, stops: [Descent]) -> Bool {
+  start = stops.first() else return false
+  start.whereabouts is :at_the_hole
+    and start.evidence.clues.is_empty()
+    and start.evidence.cave == @cave
+    and start.evidence.party == @party
+    and every i in 1..stops.size {
+      detective.next_action(stops[i - 1]) is some(action)
+        and rules.is_step(stops[i - 1], action, stops[i], @evening)
+    }
+}
 
 // The same tide and number always give the same case.
 pub fn deal(tide: Tide, number: Int) -> Mystery {
   claim result.briefing().fits(result.evening)
   claim result.is_fair()
+
+  // Rules 1 and 2.
+  claim any trip: Trip { result.is_solved_by(trip.stops) }
 
   var rng = random.stream(number, Int(tide))
   loop {
@@ -87,12 +120,29 @@ fn Mystery.is_lively(self) -> Bool {
 
 // A case is fair if the detective, playing by the player's rules, is left with just the picker.
 pub fn Mystery.is_fair(self) -> Bool {
+  claim if result and @briefing().fits(@evening) {
+    any trip: Trip { @is_solved_by(trip.stops) }
+  }
+
   var descent = Descent(@briefing())
+  spec var stops: [Descent] = [descent]
   while detective.next_action(descent) is some(action) {
+    invariant @is_guessless(stops) and identical(stops[stops.size - 1], descent)
+    invariant descent.whereabouts is not :hauled_out
+    invariant if @briefing().fits(@evening) { descent.evidence.fits(@evening) }
+
     if descent.act(action, @evening) is :refused(_) | :caught_in(_) {
       panic("the detective only takes steps that there's time for")
     }
+
+    spec stops = stops + [descent]
   }
 
-  descent.evidence.suspects() == [@evening.picker]
+  suspects = descent.evidence.suspects()
+  spec trip = Trip { stops }
+  prove if suspects == [@evening.picker] and @briefing().fits(@evening) {
+    @is_solved_by(trip.stops)
+  }
+
+  suspects == [@evening.picker]
 }
