@@ -71,6 +71,19 @@ pub fn Game.respond(edit self, command: Command) -> List<Text> {
   }
 }
 
+// Nothing calls this: it's here for its claim. Two players who have done and found the same are
+// told the same, whatever really happened in each one's cave, until they ask for the answer.
+pub fn gives_nothing_away(take one: Game, take other: Game, command: Command) -> Bool {
+  proved require identical(one.descent, other.descent), one.ending == other.ending
+  proved require command is not :accuse(_) | :give_up
+  claim result
+
+  reply = one.respond(command)
+  other_reply = other.respond(command)
+  one.descent.evidence.clues != other.descent.evidence.clues
+    or (reply == other_reply and one.descent == other.descent and one.ending == other.ending)
+}
+
 spec fn action_meant(command: Command, descent: Descent) -> Action? {
   match command {
     :go(direction) => match descent.whereabouts {
