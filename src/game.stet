@@ -30,6 +30,9 @@ pub fn Game.new(mystery: Mystery) -> Game {
 
 // Returns the paragraphs of the reply.
 pub fn Game.respond(edit self, command: Command) -> List<Text> {
+  // There's one try. The replay tells the answer, so nothing may be typed after it.
+  proved require @ending is none
+
   // Thinking is free.
   claim if command is :consult(_) { identical(self, old self) }
 
@@ -46,14 +49,14 @@ pub fn Game.respond(edit self, command: Command) -> List<Text> {
   }
 
   // The player wins by naming the picker, and in no other way.
-  claim if old @ending is none { (@ending == :won) == (command == :accuse(@evening.picker)) }
+  claim (@ending == :won) == (command == :accuse(@evening.picker))
   claim @evening == old @evening
 
   // Only a name, giving up or quitting ends the game. Being hauled out doesn't.
   claim match command {
     :accuse(_) | :give_up => @ending is some(:won | :lost)
     :quit => @ending == :left
-    else => @ending == old @ending
+    else => @ending is none
   }
 
   match command {
@@ -74,7 +77,7 @@ pub fn Game.respond(edit self, command: Command) -> List<Text> {
 // Nothing calls this: it's here for its claim. Two players who have done and found the same are
 // told the same, whatever really happened in each one's cave, until they ask for the answer.
 pub fn gives_nothing_away(take one: Game, take other: Game, command: Command) -> Bool {
-  proved require identical(one.descent, other.descent), one.ending == other.ending
+  proved require identical(one.descent, other.descent), one.ending is none, other.ending is none
   proved require command is not :accuse(_) | :give_up
   claim result
 

@@ -26,6 +26,23 @@ test "only the true picker's name wins" {
   expect reply.contains("you are WRONG") == (who != :agatha)
 }
 
+test "in a dealt case, the verdict and the replay both name the true picker" {
+  dealt = mystery.deal(each(Tide.all), each(1..=3))
+  picker = dealt.evening.picker
+  for who in dealt.party {
+    var game = Game(dealt)
+    reply = game.respond(command.parse("name {who.title}", game.descent.evidence))
+    verdict = reply[0].replace("\n", " ")
+    epilogue = reply[reply.size - 1]
+    judgement = if who == picker { "RIGHT" } else { "WRONG" }
+    expect verdict.starts_with("\"{who.title},\" you say, and you are {judgement}.")
+    expect verdict.contains("{picker.title}'s name sewn into it") == (who != picker)
+    expect reply[1..reply.size - 1] == replay.tell(dealt.cave, dealt.evening)
+    expect epilogue.starts_with(picker.title)
+    expect epilogue.contains("CASE SOLVED") == (who == picker)
+  }
+}
+
 test "giving up tells the answer, and quitting doesn't" {
   var game = small_game(), other = small_game()
   expect game.enter("give up").contains("it was Agatha") and game.ending == :lost

@@ -34,6 +34,20 @@ test "the end of the input ends the game, with no spoiler" with scenarios {
   })
 }
 
+test "the first name is the only one that counts, and winning and losing both exit with 0"
+    with scenarios {
+  with_game(() => {
+    won = run_command("--case 42", input: "name edgar\nname cosmo\n")
+    expect won.exit_code == 0 and won.stdout.contains("you are RIGHT")
+    expect won == run_command("--case 42", input: "name edgar\n")
+
+    ending = each("name cosmo", "give up")
+    lost = run_command("--case 42", input: "{ending}\nname edgar\n")
+    expect lost.exit_code == 0 and not lost.stdout.contains("you are RIGHT")
+    expect lost == run_command("--case 42", input: "{ending}\n")
+  })
+}
+
 test "a bad option is refused" with scenarios {
   with_game(() => {
     refused = run_command(each("--tide tsunami", "--case many", "extra"))
