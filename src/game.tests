@@ -49,6 +49,15 @@ test "giving up tells the answer, and quitting doesn't" {
   expect not other.enter("quit").contains("Agatha") and other.ending == :left
 }
 
+test "the briefing says who came up with the bucket, and who went down" {
+  dealt = mystery.deal(each(Tide.all), each(1..=5))
+  bringer = dealt.evening.bringer().title
+  told = story.opening(Game(dealt).descent.evidence)
+  expect told[2].starts_with("{bringer.upper_ascii()} came up holding")
+  expect told.has(notebook.cast_list(dealt.party))
+  expect told.any(paragraph => paragraph.contains("find whom {bringer} hit"))
+}
+
 test "everyone has a boast of their own" {
   var game = small_game()
   who = each(no_clues().party)

@@ -61,6 +61,7 @@ test "each chamber has a collision, and nobody has two on a level" (tide: Tide, 
   mystery = invent(tide, edit rng)
   expect Set.of(mystery.party).size == tide.party_size
   expect mystery.party.has(mystery.evening.picker)
+  expect mystery.party.is_sorted_by(who => Int(who))  // So its order says nothing.
   expect mystery.evening.collisions.size == mystery.cave.chambers.size
   for level in 0..tide.levels {
     fallen = mystery.cave.row(level).flat_map(n => {

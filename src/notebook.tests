@@ -1,7 +1,7 @@
 import ./cave { Tide }
 import ./descent { Action }
 import ./mystery
-import ./samples { after, no_clues, wanderings }
+import ./samples { after, cells, no_clues, true_note, wanderings }
 
 test "the cast list gives each gatherer's quirks" {
   expect cast_list([:agatha, :edgar]).lines() == [
@@ -9,6 +9,11 @@ test "the cast list gives each gatherer's quirks" {
     "  Agatha  braid        one boot      sandwich",
     "  Edgar   bobble hat   clogs         toffee",
   ]
+}
+
+test "the cast list gives the quirk that each gatherer leaves on each spot" {
+  expect cells(cast_list(Gatherer.all))[1..]
+    == Gatherer.all.map(who => ["{who.title}"] + Spot.all.map(spot => "{who.quirk(spot).label}"))
 }
 
 test "the chart shows the player, the water, the climbs and what's spoiled" {
@@ -98,4 +103,25 @@ test "the notes list what was found, lowest level first" {
     "  Chapel    not searched  not searched      not searched",
     "  Library   not searched  one boot + clogs  not searched",
   ]
+}
+
+test "all through a trip, the notes hold every clue found and nothing else" (
+  tide: Tide,
+  number: Int,
+) {
+  set_time_limit(120s)
+  dealt = mystery.deal(tide, number)
+  for descent in wanderings(dealt, number) {
+    var rows = List<List<Text>>()
+    for level in reverse 0..tide.levels {
+      if not descent.evidence.clues.any(clue => clue.chamber / tide.width == level) { continue }
+      rows.push(["LEVEL {level + 1}", "WALL", "FLOOR", "POOL"])
+      for n in dealt.cave.row(level) {
+        title = dealt.cave.chambers[n].room.title
+        rows.push(["{title}"] + Spot.all.map(spot => true_note(dealt, descent, n, spot)))
+      }
+    }
+
+    if not rows.is_empty() { expect cells(notes(descent.evidence)) == rows }
+  }
 }

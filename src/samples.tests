@@ -72,3 +72,22 @@ pub fn wanderings(dealt: Mystery, seed: Int) -> List<Descent> {
 
   states
 }
+
+// Returns what the player should be told of a spot, going by who really fell there.
+pub fn true_note(dealt: Mystery, descent: Descent, chamber: Int, spot: Spot) -> Text {
+  if dealt.cave.chambers[chamber].room.spoiled == spot { return "spoiled" }
+  if not descent.evidence.clues.any(clue => clue.chamber == chamber and clue.spot == spot) {
+    return "not searched"
+  }
+
+  collision = dealt.evening.collisions[chamber]
+  quirks = [collision.first.quirk(spot), collision.second.quirk(spot)]
+  quirks.sorted_by(quirk => Int(quirk)).map(quirk => quirk.label).join(" + ")
+}
+
+// Returns the cells of each line of a table, which are at least two spaces apart.
+pub fn cells(table_text: Str) -> List<List<Text>> {
+  table_text.lines().map(line => {
+    line.split_text("  ").map(cell => "{cell.trim()}").filter(cell => not cell.is_empty())
+  })
+}

@@ -1,5 +1,7 @@
+import ./cave { Tide }
 import ./descent { Action }
-import ./samples { no_clues, small_evening }
+import ./mystery
+import ./samples { cells, no_clues, small_evening, true_note, wanderings }
 
 // Returns the report of the last action, and the status after it.
 fn told(actions: [Action]) -> (Text, Text) {
@@ -57,4 +59,67 @@ test "a flood is reported when it happens" {
   expect not after_waiting(9, :walk(0)).0.contains("the sea takes")
   expect after_waiting(10, :walk(0)).0.contains("the sea takes the Ballroom.")
   expect after_waiting(10, :wait).0.contains("a boathook finds your hood")
+}
+
+test "a search describes the marks of its own clue, in whichever chamber" {
+  one = each(Quirk.all)
+  marks = Marks(one, each(Quirk.all.filter(quirk => quirk.spot == one.spot)))
+  for chamber in 0..15 {
+    reply = report(Descent(no_clues()), :found(Clue { chamber, spot: one.spot, marks }), 0)
+    (first, some(second)) = reply[0].cut_text("Beside that") else panic("there are two marks")
+    expect first.contains(one.spot.name)
+    expect traces(marks.first).any(wording => first.contains(wording))
+    expect traces(marks.second).any(wording => second.contains(wording))
+    expect reply[1..] == ["  Noted: {marks.first.label} + {marks.second.label}"]
+  }
+}
+
+test "all through a trip, a look and the status show things as they are" (tide: Tide, number: Int) {
+  set_time_limit(120s)
+  dealt = mystery.deal(tide, number)
+  cave = dealt.cave
+  for descent in wanderings(dealt, number) {
+    :inside(here) = descent.whereabouts else continue
+    room = cave.chambers[here].room
+    var rows = Spot.all.map(spot => "{spot.name} {true_note(dealt, descent, here, spot)}")
+    for way in Direction.all {
+      there = cave.neighbour(here, way) else continue
+      spare = cave.last_dry_minute(there) - descent.minute
+      time = if spare < 0 { "flooded" } else { "{spare} min" }
+      rows.push("{way.name} to the {cave.chambers[there].room.title} ({time})")
+    }
+
+    seen = look(descent)
+    expect seen[0].starts_with("THE {room.title.upper_ascii()}, level {here / tide.width + 1}.")
+    expect cells(seen[1]).map(row => row.join(" ")) == rows
+
+    left = cave.last_dry_minute(here) - descent.minute
+    line = status(descent)
+    expect line.starts_with("[The {room.title} has {left} minute")
+    expect line.contains("No time to search") == (left < 2)
+    expect line.contains("Time for one search") == (left is 2 | 3)
+  }
+}
+
+test "all through a trip, each flood is reported once, as it happens" (tide: Tide, number: Int) {
+  set_time_limit(120s)
+  dealt = mystery.deal(tide, number)
+  states = wanderings(dealt, number)
+  for step in 1..states.size - 1 {
+    (before, after) = (states[step - 1], states[step])
+    outcome: Outcome = if after.whereabouts != before.whereabouts {
+      :arrived
+    } else if after.evidence.clues.get(before.evidence.clues.size) is some(clue) {
+      :found(clue)
+    } else {
+      :waited
+    }
+
+    news =
+      report(after, outcome, before.minute).filter(told => told.contains("the sea takes")).join(" ")
+    for n, chamber in dealt.cave.chambers {
+      expect news.contains(chamber.room.title)
+        == (before.minute <= dealt.cave.last_dry_minute(n) < after.minute)
+    }
+  }
 }
