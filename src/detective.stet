@@ -2,14 +2,26 @@
 // before the case is dealt.
 import ./cast { Gatherer, Spot }
 import ./descent { Action, Descent, search_minutes }
+import ./evening { Evening }
 import ./evidence { Evidence }
 
 // How far back the bucket can be followed for certain.
 pub type Progress = solved(Gatherer) | tracing(level: Int, holder: Gatherer)
 
 pub fn progress(evidence: Evidence) -> Progress {
+  // A hint never names the wrong person.
+  claim if result is :solved(named) {
+    every evening: Evening {
+      if evidence.fits(evening) { evening.picker == named }
+    }
+  }
+
   var holder = evidence.bringer
   for chamber in reverse 0..evidence.cave.chambers.size {
+    invariant every evening: Evening {
+      if chamber == 0 and evidence.fits(evening) { evening.picker == holder }
+    }
+
     if not evidence.cave.is_highest_on_level(chamber) { continue }
     [earlier] = evidence.holders_before(chamber)
       else return :tracing(evidence.cave.chambers[chamber].level, holder)

@@ -2,7 +2,7 @@ import codec
 import sha256
 import ./cast { Spot }
 import ./evidence { Clue }
-import ./samples { no_clues, small_cave, small_evening }
+import ./samples { no_clues, small_cave, small_evening, wanderings }
 
 test "a case's number and tide decide the case" {
   tide = each(Tide.all)
@@ -134,6 +134,18 @@ test "the clues on the detective's route fit the picker and nobody else" {
   while detective.next_action(descent) is some(action) { _ = descent.act(action, mystery.evening) }
   expect descent.whereabouts is :inside(_)
   expect pickers_that_fit(mystery, descent.evidence.clues) == [mystery.evening.picker]
+}
+
+test "off that route too, the suspects are those who fit, and one is named once they're alone" {
+  set_time_limit(120s)
+  number = each(1..=5)
+  mystery = deal(each(Tide.all), number)
+  states = wanderings(mystery, number)
+  for evidence in [states[states.size / 2].evidence, states[states.size - 1].evidence] {
+    pickers = pickers_that_fit(mystery, evidence.clues)
+    expect evidence.suspects() == pickers
+    expect (detective.progress(evidence) is :solved(_)) == (pickers.size == 1)
+  }
 }
 
 test "on an ordinary or spring tide, there's no time to search everything" {

@@ -1,4 +1,7 @@
-import ./samples { after }
+import ./cave { Tide }
+import ./evidence { Clue }
+import ./mystery { Mystery }
+import ./samples { after, cells, wanderings }
 
 test "thinking about someone says where they were, might have been and weren't" {
   descent = after([:climb_down, :search(:pool), :walk(2), :search(:wall), :walk(0), :search(:wall)])
@@ -31,4 +34,72 @@ test "a hint admits it when the clues are gone" {
   actions: List<Action> = [:climb_down, :search(:pool), :walk(0), :search(:wall)]
   expect hint(after(actions + List.filled(30, Action.wait)))[0]
     .ends_with("Agatha, Barnaby or Cosmo.")
+}
+
+// Says whether two people would have left the marks that have been found in a chamber.
+fn could_have_met(evidence: Evidence, chamber: Int, one: Gatherer, other: Gatherer) -> Bool {
+  one != other and evidence.clues.filter(clue => clue.chamber == chamber).all(clue => {
+    Set.of([one.quirk(clue.spot), other.quirk(clue.spot)])
+      == Set.of([clue.marks.first, clue.marks.second])
+  })
+}
+
+test "thinking says no, maybe and YES just when the marks do" (tide: Tide, number: Int) {
+  set_time_limit(120s)
+  dealt = mystery.deal(tide, number)
+  states = wanderings(dealt, number)
+  evidence = states[states.size - 1].evidence
+  searched = Set.of(evidence.clues.map(clue => clue.chamber)).keys().sorted().reversed()
+  if searched.is_empty() { return }
+
+  for who in dealt.party {
+    rows = cells(think_about(who, evidence)[1])
+    expect rows.size == searched.size
+    for at, n in searched {
+      expect rows[at][..2] == ["Level {n / tide.width + 1}", "{dealt.cave.chambers[n].room.title}"]
+      others = dealt.party.filter(other => other != who)
+      partners = others.filter(other => could_have_met(evidence, n, who, other))
+      is_needed = not others.any(a => others.any(b => could_have_met(evidence, n, a, b)))
+      verdict = rows[at][2]
+      expect verdict.starts_with("no: ") == partners.is_empty()
+      expect verdict.starts_with("YES") == is_needed
+      expect Gatherer.all.filter(named => verdict.contains(named.title)) == partners
+    }
+  }
+}
+
+// Adds the clue of every spot that the player could still get to and search.
+fn with_all_in_reach(dealt: Mystery, descent: Descent) -> Evidence {
+  var evidence = descent.evidence
+  for chamber in dealt.cave.numbers() {
+    for spot in Spot.all {
+      var scout = copy descent
+      _ = scout.act(:walk(chamber), dealt.evening)
+      if scout.act(:search(spot), dealt.evening) is :found(clue) { evidence.clues.push(clue) }
+    }
+  }
+
+  evidence
+}
+
+test "however the player has strayed, a hint is true and safe to follow" (tide: Tide, number: Int) {
+  set_time_limit(120s)
+  dealt = mystery.deal(tide, number)
+  for descent in wanderings(dealt, number) {
+    told = hint(descent)
+    :tracing(level, _) = detective.progress(descent.evidence) else {
+      expect told[1] == "  Try: NAME {dealt.evening.picker.title.upper_ascii()}"
+      continue
+    }
+
+    carrier = dealt.evening.holder_before((level + 1) * tide.width)
+    expect told[0].starts_with("{carrier.title} carried the bucket out of level {level + 1}.")
+    if detective.next_action(descent) is some(action) {
+      var follower = copy descent
+      expect follower.act(action, dealt.evening) is :arrived | :found(_)
+    } else {
+      expect told[0].contains("past settling") and told[0].contains(dealt.evening.picker.title)
+      expect detective.progress(with_all_in_reach(dealt, descent)) == :tracing(level, carrier)
+    }
+  }
 }
