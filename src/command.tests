@@ -1,3 +1,5 @@
+import ./cave { Chamber }
+import ./rooms { Room }
 import ./samples { no_clues }
 
 fn typed(line: Str) -> Command { parse(line, no_clues()) }
@@ -45,4 +47,70 @@ test "other words" {
 
 test "a line with an unknown verb is free" (rest: Text) {
   expect typed("juggle {rest}") == :consult(:unclear(:unknown))
+}
+
+// Has every room and every gatherer, so that any two names that get in each other's way will.
+fn everything() -> Evidence {
+  var evidence = Evidence { ..no_clues(), party: Gatherer.all.list() }
+  evidence.cave.chambers =
+    Room.all.map(room => Chamber { room, level: 0, column: Int(room), has_climb: false })
+  evidence
+}
+
+test "whatever the game calls a chamber, a spot or a person can be typed" {
+  evidence = everything()
+  for n, room in Room.all {
+    for line in ["go {room.title}", "{room.title}"] { expect parse(line, evidence) == :go_to(n) }
+  }
+
+  for spot in Spot.all {
+    expect parse("search {spot.name}", evidence) == :search(spot)
+  }
+
+  for way in Direction.all { expect parse(way.name, evidence) == :go(way) }
+  for who in Gatherer.all {
+    expect parse("name {who.title}", evidence) == :accuse(who)
+    expect parse("t {who.title[..1]}", evidence) == :consult(:think(who))
+  }
+
+  for (line, meant) in [
+    ("wait", Command.wait),
+    ("cast", :consult(:cast)),
+    ("help", :consult(:help)),
+    ("hint", :consult(:hint)),
+  ] {
+    expect parse(line, evidence) == meant
+  }
+}
+
+// Returns the word cut short, and with each letter dropped, doubled or swapped with the next.
+fn slips(word: Str) -> List<Text> {
+  var found = List<Text>()
+  for at in 0..word.size {
+    (before, letter, after) = (word[..at], word[at..at + 1], word[at + 1..])
+    found.extend(["{before}", "{before}{after}", "{before}{letter}{letter}{after}"])
+    if not after.is_empty() { found.push("{before}{after[..1]}{letter}{after[1..]}") }
+  }
+
+  found.filter(slip => slip != word)
+}
+
+test "a slip of the finger is free, unless it still means the same" {
+  evidence = everything()
+  words = Room.all.map(room => room.name)
+    + Spot.all.map(spot => spot.name)
+    + Direction.all.map(way => way.name)
+    + ["wait", "quit", "give up", "look", "map", "notes", "cast", "hint", "help"]
+  for word in words {
+    for slip in slips(word) {
+      read_as = parse(slip, evidence)
+      expect read_as is :consult(_) or read_as == parse(word, evidence)
+    }
+  }
+}
+
+test "a mistyped name never uses up the one try" {
+  for slip in slips(each(Gatherer.all).name) {
+    expect parse("name {slip}", everything()) == :consult(:unclear(:which_picker))
+  }
 }
