@@ -64,6 +64,26 @@ test "everyone has a boast of their own" {
   expect game.enter("ask {who.title}").starts_with(who.title)
 }
 
+test "giving up names the picker, whoever it is" {
+  picker = each(Gatherer.all)
+  expect Gatherer.all.filter(who => story.verdict(none, picker).contains(who.title)) == [picker]
+}
+
+test "the help says what each command really costs" {
+  (entry, line) = each(
+    ("up, down", "up"),
+    ("go CHAMBER", "go pantry"),
+    ("search", "search wall"),
+    ("wait", "wait"),
+  )
+  var game = small_game()
+  _ = game.enter("down")
+  since = game.descent.minute
+  _ = game.enter(line)
+  rows = story.help(game.descent.evidence)[2].lines().filter(row => row.starts_with("  {entry}"))
+  expect rows.size == 1 and rows[0].contains("({prose.minutes(game.descent.minute - since)}")
+}
+
 test "directions follow the passages" {
   var game = small_game()
   expect game.enter("left").contains("A rope leads down")

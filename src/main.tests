@@ -1,5 +1,6 @@
 // These tests run the real main on a simulated machine.
 import server/scenarios { run_command }
+import ./replay
 
 fn with_game(session: fn()) { scenarios.run(main, autostart: false, session) }
 
@@ -23,6 +24,16 @@ test "the options choose the same case as ever, and the tide is ordinary by defa
     )
     played = run_command(options, input: "give up\n")
     expect played.stdout.lines().has("The bucket's journey: {journey}.")
+  })
+}
+
+test "any number plays its own case" with scenarios {
+  with_game(() => {
+    number = each(0, -1, 99_999, Int.max_value(), Int.min_value())
+    dealt = mystery.deal(:spring, number)
+    played = run_command("--tide spring --case {number}", input: "give up\n")
+    expect played.stdout.contains(prose.page(replay.tell(dealt.cave, dealt.evening)))
+    expect played.stdout.ends_with("--tide spring --case {number}\n")
   })
 }
 

@@ -154,6 +154,13 @@ test "on an ordinary or spring tide, there's no time to search everything" {
   expect 2 * spots + cave.chambers.size > cave.last_dry_minute(0)
 }
 
+test "the bucket changes hands on every level, or all but one" (tide: Tide, number: Int) {
+  set_time_limit(120s)
+  evening = deal(tide, number).evening
+  holders = List.filled_by(tide.levels + 1, level => evening.holder_before(level * tide.width))
+  expect holders.chunks_by(who => who).size >= tide.levels
+}
+
 test "anyone may be the picker, even whoever brought the bucket up" {
   evenings = List.filled_by(100, number => deal(:neap, number).evening)
   expect Set.of(evenings.map(evening => evening.picker)).size == Gatherer.all.size

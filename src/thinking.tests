@@ -98,7 +98,9 @@ test "however the player has strayed, a hint is true and safe to follow" (tide: 
       var follower = copy descent
       expect follower.act(action, dealt.evening) is :arrived | :found(_)
     } else {
-      expect told[0].contains("past settling") and told[0].contains(dealt.evening.picker.title)
+      (_, some(gamble)) = told[0].cut_text("past settling") else panic("the hint admits it")
+      expect Gatherer.all.filter(who => gamble.contains(who.title)) == descent.evidence.suspects()
+      expect gamble.contains(dealt.evening.picker.title)
       expect detective.progress(with_all_in_reach(dealt, descent)) == :tracing(level, carrier)
     }
   }
