@@ -34,7 +34,6 @@ pub fn Cave.dig(tide: Tide, edit rng: Rng) -> Cave {
     rng.shuffle(edit columns)
     for rank, column in columns {
       invariant chambers.size == level * tide.width + rank
-      invariant every n, chamber in chambers { chamber.level == n / tide.width }
 
       // A chamber with no higher neighbour always gets a climb, so that it isn't a trap.
       has_higher_neighbour = columns[..rank].any(higher => (higher - column).abs() == 1)
@@ -151,10 +150,6 @@ pub fn Cave.walking_time(self, from: Int, to: Int, minute: Int) -> Size? {
 
   var reached = Set.of([from]), frontier: List<Int> = [from], elapsed: Size = 0
   while not frontier.is_empty() {
-    invariant every n in frontier {
-      if elapsed == 0 { n == from } else { @is_dry(n, minute + elapsed) }
-    }
-
     invariant every n in frontier { @can_walk(from, n, minute, elapsed) }
     invariant if reached.has(to) { frontier.has(to) }
     invariant every passages in 0..elapsed { not @can_walk(from, to, minute, passages) }

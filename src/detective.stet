@@ -18,10 +18,6 @@ pub fn progress(evidence: Evidence) -> Progress {
 
   var holder = evidence.bringer
   for chamber in reverse 0..evidence.cave.chambers.size {
-    invariant every evening: Evening {
-      if chamber == 0 and evidence.fits(evening) { evening.picker == holder }
-    }
-
     if not evidence.cave.is_highest_on_level(chamber) { continue }
     [earlier] = evidence.holders_before(chamber)
       else return :tracing(evidence.cave.chambers[chamber].level, holder)

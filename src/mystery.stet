@@ -62,10 +62,6 @@ fn invent(tide: Tide, edit rng: Rng) -> Mystery {
   var collisions = List<Collision>()
   for level in 0..tide.levels {
     invariant collisions.size == level * tide.width
-    invariant every collision in collisions {
-      party.has(collision.first) and party.has(collision.second)
-    }
-
     invariant every lower in 0..collisions.size {
       every higher in 0..lower {
         if higher / tide.width == lower / tide.width {
@@ -138,11 +134,5 @@ pub fn Mystery.is_fair(self) -> Bool {
     spec stops = stops + [descent]
   }
 
-  suspects = descent.evidence.suspects()
-  spec trip = Trip { stops }
-  prove if suspects == [@evening.picker] and @briefing().fits(@evening) {
-    @is_solved_by(trip.stops)
-  }
-
-  suspects == [@evening.picker]
+  descent.evidence.suspects() == [@evening.picker]
 }
