@@ -10,6 +10,15 @@ import ./rules
 
 pub data Mystery { cave: Cave, party: List<Gatherer>, evening: Evening }
 
+// Says whether a case has this tide's party and cave. The water goes by a chamber's number, so it
+// matters that those run downhill.
+pub spec fn Mystery.is_on(self, tide: Tide) -> Bool {
+  @cave.tide == tide
+    and @party.size == tide.party_size
+    and @cave.chambers.size == tide.levels * tide.width
+    and every n, chamber in @cave.chambers { chamber.level == n / tide.width }
+}
+
 // The player at the hole, and then after each step.
 pub spec data Trip { stops: List<Descent> }
 
@@ -41,7 +50,7 @@ pub spec fn Mystery.is_guessless(self, stops: [Descent]) -> Bool {
 
 // The same tide and number always give the same case.
 pub fn deal(tide: Tide, number: Int) -> Mystery {
-  claim result.briefing().fits(result.evening)
+  claim result.is_on(tide) and result.briefing().fits(result.evening)
   claim result.is_fair()
 
   // Rules 1 and 2.
@@ -55,7 +64,7 @@ pub fn deal(tide: Tide, number: Int) -> Mystery {
 }
 
 fn invent(tide: Tide, edit rng: Rng) -> Mystery {
-  claim result.briefing().fits(result.evening)
+  claim result.is_on(tide) and result.briefing().fits(result.evening)
 
   cave = Cave.dig(tide, edit rng)
   party = choose_party(tide.party_size, edit rng)
@@ -83,7 +92,7 @@ spec fn are_different(people: [Gatherer]) -> Bool {
 }
 
 fn choose_party(size: Size, edit rng: Rng) -> List<Gatherer> {
-  claim are_different(result)
+  claim are_different(result) and result.size == min(size, Gatherer.all.size)
 
   rng.sample(Gatherer.all, size).sorted_by(who => Int(who))
 }
