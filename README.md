@@ -40,24 +40,43 @@ and so on to the top. One missing mark rules a chamber out, so look for the rare
 Names can be cut short, as in `s w`, `t c` and `go arm`, except after `name`.
 
 ## What's proved, checked and tested
-**Proved,** for calls that return:
+**Proved,** for calls that return. The proofs start from a command that has been understood, and all
+but the last stop at the game's state, short of the words on the screen.
+- What really happened fits the evidence, from the deal and after every command. Nobody collides
+  twice on a level, a collision swaps just the buckets of the two who fell, and two buckets never end
+  up in the same hands.
 - The list of suspects never leaves out anyone who could have filled the bucket, given the rules and
-  the clues found. So when one suspect is left, nobody else fits.
-- Two buckets never end up in the same hands.
-- The water takes lower chambers first, and gives none back. You never stand in a flooded chamber,
-  only the water gets you hauled out, and you can't go back down.
-- Every move, search or wait that happens takes time. One that's refused changes nothing, and nor
-  does any free command.
-- A search adds just the true marks of the spot that you chose, in the chamber where you stand. No
-  move, search or wait loses a clue.
-- You win by naming the true picker, and in no other way.
+  the clues found. So the picker is always on it, and when the detective settles on one person,
+  nobody else fits.
+- The water takes lower chambers first, at the times given above, and gives none back. You never
+  stand in a flooded chamber. You're hauled out just when it catches you searching or waiting, and
+  you can't go back down.
+- Every move, search or wait that the rules allow is done, and costs just what the table above says.
+  A walk follows real passages, by the shortest way that stays dry. Anything else, such as a
+  direction with no passage or a free command, costs nothing and changes nothing in the cave.
+- A search adds just the true marks of the spot that you chose, in the chamber where you stand.
+  Nothing loses a clue.
+- You win by naming the true picker, and in no other way. You get one try, and being hauled out
+  doesn't end the game.
+- Until you name someone or give up, the reply to a command depends on what really happened only
+  through the clues that you've found.
+
+src/rules.stet has the rules of a move, a search and a wait, as the proofs read them.
 
 **Checked each time that a case is dealt:** a detective who sees only what you would see plays it
 against the same tide, and has to be left with the true picker as the only suspect. Otherwise the
-case is thrown back. The hints come from that detective, so following them from the start wins.
+case is thrown back. It's proved that this check is enough: every case that's dealt has a trip that
+keeps to the rules, chooses each step from what's known by then, is never hauled out, and ends with
+exactly one person fitting the evidence, who is the picker. Another sensible route can still run out
+of time.
 
-**Only tested:** that dealing ends and obeys the cave's rules, that a collision swaps the right two
-buckets, that every suspect really does fit (against a brute-force model), the exact costs and
-routes, that what's possible isn't refused, that there's always a dry way uphill, that replies give
-nothing away, reading your typing, and all the wording, including the map, the verdict and the
-replay.
+**Only tested:**
+- That dealing ends without a panic, and that a number keeps giving the same case (about 200 on each
+  tide are pinned).
+- The numbers of gatherers and chambers above, that there's always a dry way uphill, and that the
+  bucket changes hands on nearly every level.
+- That every suspect really does fit, against a brute-force model.
+- That following the hints from the start wins, and that they're true and safe once you've strayed.
+- Reading your typing, and so that a mistyped line is free.
+- All the wording. The briefing, the map, the notes, `look`, `think`, the status line, the floods,
+  the verdict and the replay are each compared with what really happened in dealt cases.
