@@ -18,6 +18,11 @@ test "a start that two chambers share names neither" {
   expect parse("go par", evidence) == :go_to(0)
 }
 
+test "go l could mean left, so it doesn't set off for the Library" {
+  expect typed("go l") == :consult(:unclear(:which_way))
+  expect typed("go li") == :go_to(0)
+}
+
 test "searching" {
   expect typed(each("search wall", "search the wall.", "s w", "wall", "look at wall"))
     == :search(:wall)
