@@ -54,7 +54,7 @@ test "a line with an unknown verb is free" (rest: Text) {
   expect typed("juggle {rest}") == :consult(:unclear(:unknown))
 }
 
-// Has every room and every gatherer, so that any two names that get in each other's way will.
+// Has every room and every gatherer, so that a name that can't be told from another shows up.
 fn everything() -> Evidence {
   var evidence = Evidence { ..no_clues(), party: Gatherer.all.list() }
   evidence.cave.chambers =
@@ -110,6 +110,18 @@ test "a slip of the finger is free, unless it still means the same" {
     for slip in slips(word) {
       read_as = parse(slip, evidence)
       expect read_as is :consult(_) or read_as == parse(word, evidence)
+    }
+  }
+}
+
+// A room is easiest to mistake when no other room shares its start, so each gets a cave to itself.
+test "a direction that's cut short never sends the player anywhere else" {
+  var evidence = no_clues()
+  evidence.cave.chambers = [Chamber { room: each(Room.all), level: 0, column: 0, has_climb: false }]
+  for word in Direction.all.map(way => way.name) + ["west", "east"] {
+    for size in 1..word.size {
+      read_as = parse("go {word[..size]}", evidence)
+      expect read_as is :consult(_) or read_as == parse("go {word}", evidence)
     }
   }
 }
