@@ -30,5 +30,7 @@
 - The bucket changes hands on every level, or all but one. It may come back to its picker.
 - `think` takes each chamber by itself. `hint` also reasons by elimination across a level, and names
   the picker once only one fits.
+- A name that's cut short has to have one meaning, or the game asks again for free. So `go l`, which
+  could be left or the Library, goes nowhere.
 - An empty line is `look`. The end of the input is `quit`. Winning, losing and quitting all exit
   with 0.
