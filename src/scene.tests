@@ -55,6 +55,11 @@ test "the player is warned when a search would take too long" {
     == "[The Ballroom has 1 minute left. Knee deep. No time to search: move!]"
 }
 
+test "in the last dry chamber, the player is told to name someone, and not to move" {
+  (_, line) = told([Action.climb_down, :walk(0)] + List.filled(26, Action.wait))
+  expect line == "[The Library has 1 minute left. Cut off! No time to search: NAME someone.]"
+}
+
 test "a flood is reported when it happens" {
   expect not after_waiting(9, :walk(0)).0.contains("the sea takes")
   expect after_waiting(10, :walk(0)).0.contains("the sea takes the Ballroom.")
