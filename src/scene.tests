@@ -106,6 +106,29 @@ test "all through a trip, a look and the status show things as they are" (tide: 
   }
 }
 
+test "the last warning says to move just if some move would be allowed" (tide: Tide, number: Int) {
+  set_time_limit(120s)
+  dealt = mystery.deal(tide, number)
+  for chamber in dealt.cave.numbers() {
+    var descent = Descent(dealt.briefing())
+    for action in [Action.climb_down, :walk(chamber)] { _ = descent.act(action, dealt.evening) }
+    while descent.whereabouts is :inside(_) {
+      line = status(descent)
+      if line.contains("No time to search") {
+        can_move = dealt.cave.numbers().any(there => {
+          var runner = copy descent
+          runner.act(:walk(there), dealt.evening) is :arrived
+        })
+
+        expect line.contains("move!") == can_move
+        expect line.contains("NAME someone") == not can_move
+      }
+
+      _ = descent.act(:wait, dealt.evening)
+    }
+  }
+}
+
 test "all through a trip, each flood is reported once, as it happens" (tide: Tide, number: Int) {
   set_time_limit(120s)
   dealt = mystery.deal(tide, number)
