@@ -25,7 +25,8 @@
 - A walk takes the shortest dry way. One that has no dry way is refused, as is a search of a spot
   that's spoiled or already searched, and those cost nothing.
 - Some chambers have one spoiled spot, which the map shows from the start.
-- Every chamber below the top level has a passage to one that floods later.
+- Every chamber below the top level has a passage to one that floods later. On the top level the
+  water can cut the player off, and then the last warning says to name someone, and not to move.
 - The two marks on a spot come in a fixed order, which doesn't say who left which.
 - The bucket changes hands on every level, or all but one. It may come back to its picker.
 - `think` takes each chamber by itself. `hint` also reasons by elimination across a level, and names

@@ -189,7 +189,7 @@ fn Cave.beyond(self, frontier: [Int], reached: Set<Int>, minute: Int) -> List<In
   frontier.flat_map(n => @dry_neighbours(n, minute)).filter(n => not reached.has(n))
 }
 
-fn Cave.dry_neighbours(self, chamber: Int, minute: Int) -> List<Int> {
+pub fn Cave.dry_neighbours(self, chamber: Int, minute: Int) -> List<Int> {
   claim every n in result { @is_dry(n, minute) and @can_step(chamber, n, minute) }
   claim every n: Int {
     if @can_step(chamber, n, minute) { result.has(n) }

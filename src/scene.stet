@@ -1,7 +1,7 @@
 // Describes what the player sees. It's given the descent and never the evening, so it can't give
 // anything away.
 import ./cast { Marks, Quirk, Spot }
-import ./cave { Direction }
+import ./cave { Direction, move_minutes }
 import ./descent { Descent, Outcome, Refusal, search_minutes }
 import ./evidence { Clue, Evidence }
 import ./prose { in_turn, minutes, series }
@@ -147,13 +147,16 @@ pub fn status(descent: Descent) -> Text {
     :hauled_out => "[Hauled out. Read your notes, then NAME someone.]"
     :inside(here) => {
       left = descent.minutes_left(here) else panic("the player is never under water")
-      "[The {title(descent, here)} has {minutes(left)} left.{warning(left)}]"
+      exits = descent.evidence.cave.dry_neighbours(here, descent.minute + move_minutes)
+      "[The {title(descent, here)} has {minutes(left)} left.{warning(left, exits.is_empty())}]"
     }
   }
 }
 
-fn warning(minutes_left: Int) -> Str {
-  if minutes_left < search_minutes {
+fn warning(minutes_left: Int, is_cut_off: Bool) -> Str {
+  if minutes_left < search_minutes and is_cut_off {
+    " Cut off! No time to search: NAME someone."
+  } else if minutes_left < search_minutes {
     " Knee deep. No time to search: move!"
   } else if minutes_left < 2 * search_minutes {
     " Ankle deep. Time for one search."
