@@ -74,6 +74,7 @@ test "the help says what each command really costs" {
     ("up, down", "up"),
     ("go CHAMBER", "go pantry"),
     ("search", "search wall"),
+    ("look wall", "look at the wall"),
     ("wait", "wait"),
   )
   var game = small_game()
