@@ -85,6 +85,32 @@ test "the help says what each command really costs" {
   expect rows.size == 1 and rows[0].contains("({prose.minutes(game.descent.minute - since)}")
 }
 
+test "a verb that the help calls free only takes time in a form that it lists as slow" {
+  var game = small_game()
+  _ = game.enter("down")
+  evidence = game.descent.evidence
+  [_, _, slow, _, free, ..] = story.help(evidence) else panic("the help has both lists")
+  nouns = cast.Spot.all.map(spot => spot.name)
+    + Direction.all.map(way => way.name)
+    + evidence.cave.chambers.map(chamber => chamber.room.name)
+    + evidence.party.map(who => who.name)
+    + [""]
+  for row in free.lines() {
+    (verb, _) = row.trim().cut(' ')
+    for noun in nouns {
+      var player = copy game
+      _ = player.enter("{verb} {noun}")
+      is_listed_as_slow = slow.lines().any(entry => {
+        entry.words().list() is [first, second, ..]
+          and first == verb
+          and second.split('|').has(noun)
+      })
+
+      expect (player != game) == is_listed_as_slow
+    }
+  }
+}
+
 test "directions follow the passages" {
   var game = small_game()
   expect game.enter("left").contains("A rope leads down")
