@@ -29,6 +29,7 @@ and so on to the top. One missing mark rules a chamber out, so look for the rare
 |-|-|-|
 | `up`, `down`, `left`, `right`, `go CHAMBER` | move | 1 for each passage |
 | `search wall`, `search floor`, `search pool` | find two marks | 2 |
+| `look wall`, `look floor`, `look pool` | search in just the same way | 2 |
 | `wait` | stand about | 1 |
 | `look`, `map`, `notes`, `cast`, `help` | get your bearings | free |
 | `think PERSON` | see which chambers their marks fit | free |

@@ -42,6 +42,7 @@ pub fn help(evidence: Evidence) -> List<Text> {
       "  up, down, left, right   take a passage (1 minute)",
       "  go CHAMBER              walk there (1 minute for each passage)",
       "  search wall|floor|pool  find the two marks there (2 minutes)",
+      "  look wall|floor|pool    the same as a search (2 minutes)",
       "  wait                    stand about (1 minute)",
     ].join("\n"),
     "These are free:",
