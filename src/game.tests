@@ -64,6 +64,20 @@ test "everyone has a boast of their own" {
   expect game.enter("ask {who.title}").starts_with(who.title)
 }
 
+// This only knows a few ways to word a pratfall, so a new joke still needs a reader.
+test "up on the ice, nobody takes a tumble unless something covers their eyes" {
+  tumbles = ["walks off into", "walks into", "hauled out", "falls", "trips", "skids", "down hard"]
+  tumblers = Gatherer.all.filter(who => {
+    lines: List<Text> = [story.boast(who), story.epilogue(who, true), story.epilogue(who, false)]
+    lines.any(line => {
+      tumbles.any(tumble => line.contains(tumble))
+        and not ["over her eyes", "over his eyes"].any(cover => line.contains(cover))
+    })
+  })
+
+  expect tumblers == []
+}
+
 test "giving up names the picker, whoever it is" {
   picker = each(Gatherer.all)
   expect Gatherer.all.filter(who => story.verdict(none, picker).contains(who.title)) == [picker]
