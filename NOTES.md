@@ -15,6 +15,7 @@
    hauled out, and I keep my notes.
 6. I win if I name the true picker, and only then.
 7. The replay shows every collision, in order, and agrees with the clues and the verdict.
+8. Nobody in the cast is clumsy while they can see.
 
 ## Other rules
 - A tide and a case number give the same case in every version of the game.

@@ -117,16 +117,17 @@ pub table boast(who: Gatherer) -> Str {
     """
 }
 
+// The cast is skilled whenever they can see, so a pratfall up here needs something over the eyes.
 table triumph(who: Gatherer) -> Str {
   :agatha  => "Agatha says that she never doubted it, and puts you on the rota for washing up."
   :barnaby => "Barnaby is so startled by the applause that he has to be fetched back from the headland."
   :cosmo   => "Cosmo gives a short talk on flippers. It's still going on at the next low tide."
   :dorrit  => "Dorrit counts the mussels, gets one too few, and goes to have a word with a seal."
   :edgar   => "Edgar makes a speech of thanks. Nobody gets a word of it, and there isn't a dry eye."
-  :fenna   => "Fenna marks the spot on her chart with a star, and walks off into the side of a sledge."
+  :fenna   => "Fenna marks the exact spot on her chart. Then her hat slips over her eyes, and she walks into a sledge."
   :gus     => "Gus apologizes to each of the others in turn, and then to the mussels."
   :hester  => "Hester takes off her saucepan, for the first time in memory, and starts the supper in it."
-  :ivo     => "Ivo writes QED in the snow, steps back to admire it, and has to be hauled out by the hood."
+  :ivo     => "Ivo writes QED in the snow, and bows. His saucepan drops over his eyes, and he has to be hauled out by the hood."
 }
 
 pub fn epilogue(picker: Gatherer, was_named: Bool) -> Text {
