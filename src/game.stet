@@ -25,6 +25,13 @@ pub type Game {
 pub fn Game.new(mystery: Mystery) -> Game {
   proved require mystery.briefing().fits(mystery.evening)
 
+  // The game is the case that was dealt, and starts where its fair trip does: at the hole, with the
+  // whole tide to come and nothing found.
+  claim result.evening == mystery.evening and result.ending is none
+  claim result.descent.whereabouts is :at_the_hole and result.descent.evidence.clues.is_empty()
+  claim result.descent.evidence.cave == mystery.cave
+  claim result.descent.evidence.party == mystery.party
+
   Game { evening: mystery.evening, descent: Descent(mystery.briefing()) }
 }
 
