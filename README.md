@@ -43,6 +43,7 @@ Names can be cut short, as in `s w`, `t c` and `go arm`, except after `name`.
 ## What's proved, checked and tested
 **Proved,** for calls that return. The proofs start from a command that has been understood, and all
 but the last stop at the game's state, short of the words on the screen.
+- A game starts at the hole, with nothing found, in the case that it was given.
 - What really happened fits the evidence, from the deal and after every command. Nobody collides
   twice on a level, a collision swaps just the buckets of the two who fell, and two buckets never end
   up in the same hands.
@@ -60,7 +61,7 @@ but the last stop at the game's state, short of the words on the screen.
 - You win by naming the true picker, and in no other way. You get one try, and being hauled out
   doesn't end the game.
 - Until you name someone or give up, the reply to a command depends on what really happened only
-  through the clues that you've found.
+  through the briefing and the clues that you've found.
 
 src/rules.stet has the rules of a move, a search and a wait, as the proofs read them.
 
@@ -68,16 +69,17 @@ src/rules.stet has the rules of a move, a search and a wait, as the proofs read 
 against the same tide, and has to be left with the true picker as the only suspect. Otherwise the
 case is thrown back. It's proved that this check is enough: every case that's dealt has a trip that
 keeps to the rules, chooses each step from what's known by then, is never hauled out, and ends with
-exactly one person fitting the evidence, who is the picker. Another sensible route can still run out
-of time.
+exactly one person fitting the evidence, who is the picker. Nothing proves that its choices are the
+best ones, and an equally sensible route can still run out of time.
 
 **Only tested:**
 - That dealing ends without a panic, and that a number keeps giving the same case (about 200 on each
   tide are pinned).
-- The numbers of gatherers and chambers above, that there's always a dry way uphill, and that the
-  bucket changes hands on nearly every level.
+- The numbers of gatherers and chambers above, that below the top level there's always a dry way
+  out, and that the bucket changes hands on nearly every level.
 - That every suspect really does fit, against a brute-force model.
 - That following the hints from the start wins, and that they're true and safe once you've strayed.
+  After that, they can lose a case that another route would have won.
 - Reading your typing, and so that a mistyped line is free.
 - All the wording. The briefing, the map, the notes, `look`, `think`, the status line, the floods,
   the verdict and the replay are each compared with what really happened in dealt cases.

@@ -22,10 +22,11 @@ pub spec fn Mystery.is_on(self, tide: Tide) -> Bool {
 // The player at the hole, and then after each step.
 pub spec data Trip { stops: List<Descent> }
 
-// Says whether a trip gets enough clues, before they flood and without guessing.
+// Says whether a trip of the detective's gets enough clues before they flood. It may owe something
+// to luck, since the cases where the detective's choices turn out badly are thrown back.
 pub spec fn Mystery.is_solved_by(self, stops: [Descent]) -> Bool {
   end = stops.last() else return false
-  @is_guessless(stops)
+  @follows_detective(stops)
     and end.whereabouts is not :hauled_out
     // Exactly one person fits the evidence, and it's the picker.
     and end.evidence.fits(@evening)
@@ -36,7 +37,7 @@ pub spec fn Mystery.is_solved_by(self, stops: [Descent]) -> Bool {
 
 // Says whether a trip starts with just the briefing and keeps to the rules, and each of its steps
 // was chosen from nothing but what the player knew by then.
-pub spec fn Mystery.is_guessless(self, stops: [Descent]) -> Bool {
+pub spec fn Mystery.follows_detective(self, stops: [Descent]) -> Bool {
   start = stops.first() else return false
   start.whereabouts is :at_the_hole
     and start.evidence.clues.is_empty()
@@ -132,7 +133,7 @@ pub fn Mystery.is_fair(self) -> Bool {
   var descent = Descent(@briefing())
   spec var stops: [Descent] = [descent]
   while detective.next_action(descent) is some(action) {
-    invariant @is_guessless(stops) and identical(stops[stops.size - 1], descent)
+    invariant @follows_detective(stops) and identical(stops[stops.size - 1], descent)
     invariant descent.whereabouts is not :hauled_out
     invariant if @briefing().fits(@evening) { descent.evidence.fits(@evening) }
 
