@@ -8,13 +8,19 @@
   hints take is promised. The same method, with its ties broken the other way, runs out of time in
   7% of spring cases, 1% of ordinary ones and no neap ones (of cases 1 to 2,000). Should every equally
   good choice win? That would change the case that some numbers give.
+- Is `look wall` searching or thinking? Here it's a search, and costs 2 minutes. It could be a free
+  reminder to type `search wall`.
+- A slip that spells another command is obeyed, so `go p` for `go up` can be a long walk to the
+  Pantry. Should a chamber's name need two letters or more?
+- Once a level is past settling, `hint` lists the suspects and suggests no more steps. Should it lead
+  on uphill, where more clues could shorten the list?
 
 ## Rules that must always hold
 1. Exactly one person fits the evidence, and it's the person who filled the bucket.
 2. I can always reach enough clues before they flood, by following the hints from the start. They
    know only what I know.
 3. The wreckage never lies, and nothing gives away more than I've found.
-4. Moving and searching cost time. Thinking, and mistyping, are free.
+4. Moving and searching cost time. Thinking is free, and so is a line that isn't understood.
 5. The tide takes the lowest chamber first. I never stand or search under water: if I linger, I'm
    hauled out, and I keep my notes.
 6. I win if I name the true picker, and only then.
@@ -25,8 +31,8 @@
 - A tide and a case number give the same case in every version of the game.
 - The rope takes a minute, and leads only to the lowest chamber. There's no climbing out: the picker
   is named from wherever the player is.
-- A chamber with 2 minutes left can still be searched, and one with 0 can still be left. A search
-  that the water interrupts finds nothing.
+- A chamber with 2 minutes left can still be searched, and one with 0 can be left but not entered. A
+  search that the water interrupts finds nothing.
 - A walk takes the shortest dry way. One that has no dry way is refused, as is a search of a spot
   that's spoiled or already searched, and those cost nothing.
 - Some chambers have one spoiled spot, which the map shows from the start.
@@ -38,5 +44,5 @@
   the picker once only one fits.
 - A name that's cut short has to have one meaning, or the game asks again for free. So `go l`, which
   could be left or the Library, goes nowhere.
-- An empty line is `look`. The end of the input is `quit`. Winning, losing and quitting all exit
-  with 0.
+- An empty line is `look`. `exit` and the end of the input are `quit`, which doesn't ask first.
+  Winning, losing and quitting all exit with 0.

@@ -23,7 +23,8 @@ On every tide, the lowest chamber stays dry for the first 11 minutes.
 Every chamber saw one collision, and nobody collided twice on a level. Both people left a mark on
 the wall (their heads), the floor (their feet) and the pool (their snacks). You know who came up
 with the bucket. Find whom they hit on the lowest level, then follow that person on the level above,
-and so on to the top. One missing mark rules a chamber out, so look for the rarest quirk first.
+and so on to the top. Someone who hit nobody on a level kept their bucket. One missing mark rules a
+chamber out, so look for the rarest quirk first.
 
 | Type | To | Minutes |
 |-|-|-|
@@ -80,6 +81,6 @@ best ones, and an equally sensible route can still run out of time.
 - That every suspect really does fit, against a brute-force model.
 - That following the hints from the start wins, and that they're true and safe once you've strayed.
   After that, they can lose a case that another route would have won.
-- Reading your typing, and so that a mistyped line is free.
+- Reading your typing, and so that a mistyped line is free unless it spells another command.
 - All the wording. The briefing, the map, the notes, `look`, `think`, the status line, the floods,
   the verdict and the replay are each compared with what really happened in dealt cases.
