@@ -135,6 +135,14 @@ test "directions follow the passages" {
   expect game.descent.minute == 3
 }
 
+test "go p, a slip for go up, asks where for free, and doesn't set off for the Pantry" {
+  var game = Game(mystery.deal(:ordinary, 19))
+  expect game.enter("down, go p").starts_with("Go where?") and game.descent.minute == 1
+  expect game.enter("go u").contains("THE BALLROOM")
+  expect game.enter("go p").starts_with("Go where?") and game.descent.minute == 2
+  expect game.enter("go pa").contains("THE PANTRY")
+}
+
 test "someone who was hauled out can't go back, but can still win" {
   var game = small_game()
   expect game.enter("down" + ", wait".repeat(11)).contains("hauled out")
