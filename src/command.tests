@@ -115,14 +115,30 @@ test "a slip of the finger is free, unless it still means the same" {
 }
 
 // A room is easiest to mistake when no other room shares its start, so each gets a cave to itself.
-test "a direction that's cut short never sends the player anywhere else" {
+fn cave_of(room: Room) -> Evidence {
   var evidence = no_clues()
-  evidence.cave.chambers = [Chamber { room: each(Room.all), level: 0, column: 0, has_climb: false }]
-  for word in Direction.all.map(way => way.name) + ["west", "east"] {
-    for size in 1..word.size {
-      read_as = parse("go {word[..size]}", evidence)
-      expect read_as is :consult(_) or read_as == parse("go {word}", evidence)
+  evidence.cave.chambers = [Chamber { room, level: 0, column: 0, has_climb: false }]
+  evidence
+}
+
+test "a slip in a direction means that direction or is free, whatever chambers there are" {
+  evidence = cave_of(each(Room.all))
+  for word in Direction.all.map(way => way.name) + ["west", "east", "u", "d", "r"] {
+    way = direction(word) else panic("these are all directions")
+    for verb in ["go", "walk", "climb", "move", "go to the"] {
+      for slip in slips(word) {
+        read_as = parse("{verb} {slip}", evidence)
+        expect read_as == :go(way) or read_as == :consult(:unclear(:which_way))
+      }
     }
+  }
+}
+
+test "one letter never names a chamber, and two or more do" {
+  room = each(Room.all)
+  expect parse("go {room.name[..1]}", cave_of(room)) == :consult(:unclear(:which_way))
+  for size in 2..=room.name.size {
+    expect parse("go {room.name[..size]}", cave_of(room)) == :go_to(0)
   }
 }
 
