@@ -10,8 +10,6 @@
   good choice win? That would change the case that some numbers give.
 - Is `look wall` searching or thinking? Here it's a search, and costs 2 minutes. It could be a free
   reminder to type `search wall`.
-- A slip that spells another command is obeyed, so `go p` for `go up` can be a long walk to the
-  Pantry. Should a chamber's name need two letters or more?
 - Once a level is past settling, `hint` lists the suspects and suggests no more steps. Should it lead
   on uphill, where more clues could shorten the list?
 
@@ -26,6 +24,8 @@
 6. I win if I name the true picker, and only then.
 7. The replay shows every collision, in order, and agrees with the clues and the verdict.
 8. Nobody in the cast is clumsy while they can see.
+9. A slip in a direction never takes me somewhere else. After `go`, a direction with a letter
+   dropped, doubled or swapped with the next either means that direction or costs nothing.
 
 ## Other rules
 - A tide and a case number give the same case in every version of the game.
@@ -42,7 +42,6 @@
 - The bucket changes hands on every level, or all but one. It may come back to its picker.
 - `think` takes each chamber by itself. `hint` also reasons by elimination across a level, and names
   the picker once only one fits.
-- A name that's cut short has to have one meaning, or the game asks again for free. So `go l`, which
-  could be left or the Library, goes nowhere.
+- A name that's cut short has to have one meaning, or the game asks again for free.
 - An empty line is `look`. `exit` and the end of the input are `quit`, which doesn't ask first.
   Winning, losing and quitting all exit with 0.

@@ -39,7 +39,8 @@ chamber out, so look for the rarest quirk first.
 | `name PERSON`, `give up` | end the case, and see the replay | |
 | `quit` | leave without the answer | |
 
-Names can be cut short, as in `s w`, `t c` and `go arm`, except after `name`.
+Names can be cut short, as in `s w`, `t c` and `go arm`, except after `name`. A chamber needs at
+least two letters.
 
 ## What's proved, checked and tested
 **Proved,** for calls that return. The proofs start from a command that has been understood, and all
@@ -81,6 +82,7 @@ best ones, and an equally sensible route can still run out of time.
 - That every suspect really does fit, against a brute-force model.
 - That following the hints from the start wins, and that they're true and safe once you've strayed.
   After that, they can lose a case that another route would have won.
-- Reading your typing, and so that a mistyped line is free unless it spells another command.
+- Reading your typing, and so that a mistyped line is free unless it spells another command. Every
+  direction with a letter dropped, doubled or swapped is tried against every chamber.
 - All the wording. The briefing, the map, the notes, `look`, `think`, the status line, the floods,
   the verdict and the replay are each compared with what really happened in dealt cases.

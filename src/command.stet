@@ -89,8 +89,8 @@ table direction(word: Str) -> Direction? {
 fn movement(noun: Str, evidence: Evidence) -> Command? {
   if direction(noun) is some(way) { return :go(way) }
 
-  // A start that a chamber shares with a direction could mean either.
-  if Direction.all.any(way => way.name.starts_with(noun)) { return none }
+  // One letter could be what's left of a direction, so it never names a chamber.
+  if noun.size < 2 { return none }
   :go_to(try only_match(noun, evidence.cave.chambers.map(chamber => chamber.room.name)))
 }
 

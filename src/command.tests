@@ -7,7 +7,7 @@ fn typed(line: Str) -> Command { parse(line, no_clues()) }
 test "moving" {
   expect typed(each("up", "u", "go up", "  Climb UP! ")) == :go(:up)
   expect typed(each("left", "go west")) == :go(:left)
-  expect typed(each("go to the Pantry", "pantry", "go p")) == :go_to(2)
+  expect typed(each("go to the Pantry", "pantry", "go pa")) == :go_to(2)
   expect typed(each("go", "climb", "go sauna", "go up left")) == :consult(:unclear(:which_way))
 }
 
@@ -138,7 +138,10 @@ test "one letter never names a chamber, and two or more do" {
   room = each(Room.all)
   expect parse("go {room.name[..1]}", cave_of(room)) == :consult(:unclear(:which_way))
   for size in 2..=room.name.size {
-    expect parse("go {room.name[..size]}", cave_of(room)) == :go_to(0)
+    // "The" is skipped as a word of its own, though the Theatre starts with it.
+    start = room.name[..size]
+    meant: Command = if start == "the" { :consult(:unclear(:which_way)) } else { :go_to(0) }
+    expect parse("go {start}", cave_of(room)) == meant
   }
 }
 
