@@ -36,6 +36,39 @@ test "a hint admits it when the clues are gone" {
     .ends_with("Agatha, Barnaby or Cosmo.")
 }
 
+// Returns the player after these actions, and then after each step that the detective advises.
+fn advised_trip(dealt: Mystery, actions: [Action]) -> List<Descent> {
+  var descent = Descent(dealt.briefing())
+  for action in actions { _ = descent.act(action, dealt.evening) }
+  var stops: List<Descent> = [descent]
+  while detective.next_action(descent) is some(action) {
+    _ = descent.act(action, dealt.evening)
+    stops.push(descent)
+  }
+
+  stops
+}
+
+const whole_first_chamber: List<Action> = [
+  :climb_down,
+  :search(:wall),
+  :search(:floor),
+  :search(:pool),
+]
+
+test "when level 3 of case 71 gets away, the hints lead on to two suspects" {
+  hints = advised_trip(mystery.deal(:ordinary, 71), whole_first_chamber).map(stop => hint(stop))
+  lost = "Edgar carried the bucket out of level 3. Who carried it in is past settling now,"
+  expect hints[hints.size - 1]
+    == ["{lost} so you'll have to gamble. So far, the picker could be Edgar or Hester."]
+
+  everyone = "So far, the picker could be Agatha, Cosmo, Edgar, Fenna, Gus, Hester or Ivo."
+  expect hints[15] == [
+    "{lost} but more clues may shorten the list. {everyone} Follow Edgar on level 2.",
+    "  Try: GO GULLET",
+  ]
+}
+
 // Says whether two people would have left the marks that have been found in a chamber.
 fn could_have_met(evidence: Evidence, chamber: Int, one: Gatherer, other: Gatherer) -> Bool {
   one != other and evidence.clues.filter(clue => clue.chamber == chamber).all(clue => {
