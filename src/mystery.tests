@@ -2,7 +2,7 @@ import codec
 import sha256
 import ./cast { Spot }
 import ./evidence { Clue }
-import ./samples { no_clues, small_cave, small_evening, wanderings }
+import ./samples { castings, no_clues, small_cave, small_evening, wanderings }
 
 test "a case's number and tide decide the case" {
   tide = each(Tide.all)
@@ -84,27 +84,6 @@ test "a case is unfair if the clues that it needs are spoiled" {
   mystery.cave.chambers[1].room = :bakery
   mystery.evening.collisions[1] = Collision(:barnaby, :hester)
   expect not mystery.is_fair()
-}
-
-// Returns every way to fill these chambers with different people who would leave the clues' marks.
-fn castings(party: [Gatherer], chambers: [Int], clues: [Clue]) -> List<List<Gatherer>> {
-  chamber = chambers.first() else return [[]]
-  var found = List<List<Gatherer>>()
-  for i, one in party {
-    for other in party[i + 1..] {
-      fits = clues.filter(clue => clue.chamber == chamber).all(clue => {
-        Set.of([one.quirk(clue.spot), other.quirk(clue.spot)])
-          == Set.of([clue.marks.first, clue.marks.second])
-      })
-
-      if not fits { continue }
-      for rest in castings(party.filter(who => who != one and who != other), chambers[1..], clues) {
-        found.push([one, other] + rest)
-      }
-    }
-  }
-
-  found
 }
 
 // Works downhill, unlike the game: whose bucket could have reached the bringer?

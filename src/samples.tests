@@ -1,11 +1,11 @@
 // A small case that's written out by hand, and trips through dealt ones, for the tests of several
 // modules.
 import random
-import ./cast { Spot }
+import ./cast { Gatherer, Spot }
 import ./cave { Cave, Chamber }
 import ./descent { Action, Descent }
 import ./evening { Collision, Evening }
-import ./evidence { Evidence }
+import ./evidence { Clue, Evidence }
 import ./mystery { Mystery }
 
 // Each chamber's number and last dry minute:
@@ -71,6 +71,27 @@ pub fn wanderings(dealt: Mystery, seed: Int) -> List<Descent> {
   }
 
   states
+}
+
+// Returns every way to fill these chambers with different people who would leave the clues' marks.
+pub fn castings(party: [Gatherer], chambers: [Int], clues: [Clue]) -> List<List<Gatherer>> {
+  chamber = chambers.first() else return [[]]
+  var found = List<List<Gatherer>>()
+  for i, one in party {
+    for other in party[i + 1..] {
+      fits = clues.filter(clue => clue.chamber == chamber).all(clue => {
+        Set.of([one.quirk(clue.spot), other.quirk(clue.spot)])
+          == Set.of([clue.marks.first, clue.marks.second])
+      })
+
+      if not fits { continue }
+      for rest in castings(party.filter(who => who != one and who != other), chambers[1..], clues) {
+        found.push([one, other] + rest)
+      }
+    }
+  }
+
+  found
 }
 
 // Returns what the player should be told of a spot, going by who really fell there.

@@ -1,7 +1,9 @@
+import random { Rng }
 import ./cave { Tide }
+import ./evening { Collision }
 import ./evidence { Clue }
 import ./mystery { Mystery }
-import ./samples { after, cells, wanderings }
+import ./samples { after, castings, cells, wanderings }
 
 test "thinking about someone says where they were, might have been and weren't" {
   descent = after([:climb_down, :search(:pool), :walk(2), :search(:wall), :walk(0), :search(:wall)])
@@ -36,17 +38,22 @@ test "a hint admits it when the clues are gone" {
     .ends_with("Agatha, Barnaby or Cosmo.")
 }
 
-// Returns the player after these actions, and then after each step that the detective advises.
-fn advised_trip(dealt: Mystery, actions: [Action]) -> List<Descent> {
-  var descent = Descent(dealt.briefing())
-  for action in actions { _ = descent.act(action, dealt.evening) }
-  var stops: List<Descent> = [descent]
+// Returns the player now, and after each step that the detective advises.
+fn advised_trip(dealt: Mystery, start: Descent) -> List<Descent> {
+  var descent = copy start, stops: List<Descent> = [start]
   while detective.next_action(descent) is some(action) {
-    _ = descent.act(action, dealt.evening)
+    expect descent.act(action, dealt.evening) is :arrived | :found(_)
     stops.push(descent)
   }
 
   stops
+}
+
+// Returns each hint that a player gets, who takes these actions and then does as they're told.
+fn hints_after(dealt: Mystery, actions: [Action]) -> List<List<Text>> {
+  var descent = Descent(dealt.briefing())
+  for action in actions { _ = descent.act(action, dealt.evening) }
+  advised_trip(dealt, descent).map(stop => hint(stop))
 }
 
 const whole_first_chamber: List<Action> = [
@@ -57,7 +64,7 @@ const whole_first_chamber: List<Action> = [
 ]
 
 test "when level 3 of case 71 gets away, the hints lead on to two suspects" {
-  hints = advised_trip(mystery.deal(:ordinary, 71), whole_first_chamber).map(stop => hint(stop))
+  hints = hints_after(mystery.deal(:ordinary, 71), whole_first_chamber)
   lost = "Edgar carried the bucket out of level 3. Who carried it in is past settling now,"
   expect hints[hints.size - 1]
     == ["{lost} so you'll have to gamble. So far, the picker could be Edgar or Hester."]
@@ -137,4 +144,108 @@ test "however the player has strayed, a hint is true and safe to follow" (tide: 
       expect detective.progress(with_all_in_reach(dealt, descent)) == :tracing(level, carrier)
     }
   }
+}
+
+// Returns a trip that's aimless at first, and follows the hints from some point on.
+fn strayed_trip(dealt: Mystery, seed: Int, edit rng: Rng) -> List<Descent> {
+  states = wanderings(dealt, seed)
+  advised_trip(dealt, states[rng.below(states.size)])
+}
+
+// Returns a case with other collisions, which would have left the same clues so far.
+fn lookalike(dealt: Mystery, clues: [Clue], edit rng: Rng) -> Mystery {
+  var other = copy dealt
+  for level in 0..dealt.cave.tide.levels {
+    row = dealt.cave.row(level)
+    casting = rng.choice(castings(dealt.party, row, clues)) else panic("the true one fits")
+    for at, n in row {
+      other.evening.collisions[n] = Collision(casting[2 * at], casting[2 * at + 1])
+    }
+  }
+
+  other
+}
+
+test "a hint only says to gamble when no clues in reach could shorten the list" (
+  tide: Tide,
+  number: Int,
+) {
+  set_time_limit(120s)
+  dealt = mystery.deal(tide, number)
+  var rng = random.new(number)
+  stops = strayed_trip(dealt, number, edit rng)
+  end = stops[stops.size - 1]
+  suspects = end.evidence.suspects()
+  expect hint(end)[0].contains("gamble") == (suspects.size > 1)
+  for possible in [dealt, lookalike(dealt, end.evidence.clues, edit rng)] {
+    expect with_all_in_reach(possible, end).suspects() == suspects
+  }
+}
+
+// Says whether the player could get to a spot in this chamber and search it, without knowing
+// already what it would show.
+fn has_news_in_reach(dealt: Mystery, descent: Descent, chamber: Int) -> Bool {
+  pairs = castings(dealt.party, [chamber], descent.evidence.clues)
+  Spot.all.any(spot => {
+    var scout = copy descent
+    _ = scout.act(:walk(chamber), dealt.evening)
+    scout.whereabouts == :inside(chamber)
+      and scout.act(:search(spot), dealt.evening) is :found(clue)
+      and castings(dealt.party, [chamber], descent.evidence.clues + [clue]) != pairs
+  })
+}
+
+// Finds the lowest level with someone open and news in reach, and its first open person, by trying
+// every way that each level could have gone.
+fn whom_to_follow(dealt: Mystery, descent: Descent) -> (Int, Gatherer)? {
+  var carriers: List<Gatherer> = [descent.evidence.bringer]
+  for level in reverse 0..dealt.cave.tide.levels {
+    row = dealt.cave.row(level)
+    ways = castings(dealt.party, row, descent.evidence.clues)
+    sources = carriers.map(who => Set.of(ways.map(casting => {
+      if casting.find(who) is some(at) { casting[at ^ 1] } else { who }
+    })))
+
+    if sources.find_where(people => people.size > 1) is some(at)
+        and row.any(n => has_news_in_reach(dealt, descent, n)) {
+      return (level, carriers[at])
+    }
+
+    carriers = Gatherer.all.filter(who => sources.any(people => people.has(who)))
+  }
+
+  none
+}
+
+test "past a lost level, a hint follows the first open person on the lowest level in reach" (
+  tide: Tide,
+  number: Int,
+) {
+  set_time_limit(120s)
+  dealt = mystery.deal(tide, number)
+  var rng = random.new(number)
+  stops = strayed_trip(dealt, number, edit rng)
+  descent = stops[rng.below(stops.size)]
+  :tracing(certain, holder) = detective.progress(descent.evidence) else return
+  :inside(here) = descent.whereabouts else return
+
+  told = hint(descent)
+  known = "{holder.title} carried the bucket out of level {certain + 1}."
+  lost = "{known} Who carried it in is past settling now,"
+  list = "So far, the picker could be {any_of(descent.evidence.suspects())}."
+  (level, who) = whom_to_follow(dealt, descent) else {
+    expect told == ["{lost} so you'll have to gamble. {list}"]
+    return
+  }
+
+  expect told[0]
+    == if level == certain {
+      "{known} Who carried it in?"
+    } else {
+      "{lost} but more clues may shorten the list. {list} Follow {who.title} on level {level + 1}."
+    }
+
+  action = detective.next_action(descent) else panic("there's a step to take")
+  chamber = if action is :walk(there) { there } else { here }
+  expect dealt.cave.chambers[chamber].level == level and has_news_in_reach(dealt, descent, chamber)
 }
