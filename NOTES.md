@@ -10,8 +10,6 @@
   good choice win? That would change the case that some numbers give.
 - Is `look wall` searching or thinking? Here it's a search, and costs 2 minutes. It could be a free
   reminder to type `search wall`.
-- Once a level is past settling, `hint` lists the suspects and suggests no more steps. Should it lead
-  on uphill, where more clues could shorten the list?
 
 ## Rules that must always hold
 1. Exactly one person fits the evidence, and it's the person who filled the bucket.
@@ -26,6 +24,8 @@
 8. Nobody in the cast is clumsy while they can see.
 9. A slip in a direction never takes me somewhere else. After `go`, a direction with a letter
    dropped, doubled or swapped with the next either means that direction or costs nothing.
+10. A hint uses only what I know, and never gets me hauled out. It tells me to gamble only when no
+    clues still in reach could shorten the list.
 
 ## Other rules
 - A tide and a case number give the same case in every version of the game.
@@ -42,6 +42,12 @@
 - The bucket changes hands on every level, or all but one. It may come back to its picker.
 - `think` takes each chamber by itself. `hint` also reasons by elimination across a level, and names
   the picker once only one fits.
+- Once a level is past settling, `hint` leads on uphill. A person is open on a level if they may have
+  carried the bucket out of it, and the clues don't settle whom they would have had it from. The hint
+  takes the lowest level that has someone open, and a spot that can still be searched in time whose
+  marks aren't known from that chamber's other clues. It follows the first open person there, in the
+  cast's order, as if they were known to have carried the bucket out. With no such level, or once the
+  player is hauled out, it says to gamble and gives no step.
 - A name that's cut short has to have one meaning, or the game asks again for free.
 - An empty line is `look`. `exit` and the end of the input are `quit`, which doesn't ask first.
   Winning, losing and quitting all exit with 0.

@@ -24,7 +24,8 @@ Every chamber saw one collision, and nobody collided twice on a level. Both peop
 the wall (their heads), the floor (their feet) and the pool (their snacks). You know who came up
 with the bucket. Find whom they hit on the lowest level, then follow that person on the level above,
 and so on to the top. Someone who hit nobody on a level kept their bucket. One missing mark rules a
-chamber out, so look for the rarest quirk first.
+chamber out, so look for the rarest quirk first. If a level gets away, `hint` leads on uphill for as
+long as more clues could shorten the list of suspects.
 
 | Type | To | Minutes |
 |-|-|-|
@@ -60,6 +61,7 @@ but the last stop at the game's state, short of the words on the screen.
   direction with no passage or a free command, costs nothing and changes nothing in the cave.
 - A search adds just the true marks of the spot that you chose, in the chamber where you stand.
   Nothing loses a clue.
+- The step that a hint chooses never gets you hauled out, wherever you've strayed.
 - You win by naming the true picker, and in no other way. You get one try, and being hauled out
   doesn't end the game.
 - Until you name someone or give up, the reply to a command depends on what really happened only
@@ -80,8 +82,10 @@ best ones, and an equally sensible route can still run out of time.
 - The numbers of gatherers and chambers above, that below the top level there's always a dry way
   out, and that the bucket changes hands on nearly every level.
 - That every suspect really does fit, against a brute-force model.
-- That following the hints from the start wins, and that they're true and safe once you've strayed.
-  After that, they can lose a case that another route would have won.
+- That following the hints from the start wins, and that they're true and can be followed once you've
+  strayed. After that, they can lose a case that another route would have won.
+- That past a lost level the hints follow the right person, against a brute-force model, and only say
+  to gamble when no clues in reach could shorten the list.
 - Reading your typing, and so that a mistyped line is free unless it spells another command. Every
   direction with a letter dropped, doubled or swapped is tried against every chamber.
 - All the wording. The briefing, the map, the notes, `look`, `think`, the status line, the floods,

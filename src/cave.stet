@@ -78,6 +78,12 @@ pub fn Cave.is_highest_on_level(self, chamber: Int) -> Bool {
   chamber == 0 or @chambers[chamber - 1].level != @chambers[chamber].level
 }
 
+// Returns how many chambers lie above a level, which is also the number of its highest.
+pub fn Cave.count_above(self, level: Int) -> Int {
+  last = @chambers.find_last_where(chamber => chamber.level < level) else return 0
+  last + 1
+}
+
 // Returns the chambers of one level, from left to right.
 pub fn Cave.row(self, level: Int) -> List<Int> {
   @numbers().filter(n => @chambers[n].level == level).sorted_by(n => @chambers[n].column)

@@ -4,6 +4,7 @@ import ./cast { Gatherer, Spot }
 import ./descent { Action, Descent, search_minutes }
 import ./evening { Evening }
 import ./evidence { Evidence }
+import ./rules
 
 // How far back the bucket can be followed for certain.
 pub type Progress = solved(Gatherer) | tracing(level: Int, holder: Gatherer)
@@ -27,9 +28,37 @@ pub fn progress(evidence: Evidence) -> Progress {
   :solved(holder)
 }
 
-// Returns the next step, or none if the case is solved or no useful clue can be reached in time.
-pub fn next_action(descent: Descent) -> Action? {
-  :tracing(level, holder) = progress(descent.evidence) else return none
+// Whom to follow on which level, and the next step in doing so.
+pub data Advice { level: Int, who: Gatherer, action: Action }
+
+// Follows the first open person on the lowest level that has a useful clue in reach. Someone is
+// open if they may have carried the bucket out of a level, and it isn't settled whom they had it
+// from. Returns none if the case is solved, or no clue that could shorten the list can be reached
+// in time.
+pub fn advice(descent: Descent) -> Advice? {
+  // Whatever a hint says to do, the player is still dry when it's done.
+  claim if result is some(advised) { rules.is_safe(descent, advised.action) }
+
+  evidence = descent.evidence
+  :tracing(certain, holder) = progress(evidence) else return none
+  if step(descent, certain, holder) is some(action) {
+    return Advice { level: certain, who: holder, action }
+  }
+
+  for level in reverse 0..certain {
+    carriers = evidence.holders_before(evidence.cave.count_above(level + 1))
+    who = carriers.first_where(carrier => evidence.sources(level, carrier).size > 1) else continue
+    if step(descent, level, who) is some(action) { return Advice { level, who, action } }
+  }
+
+  none
+}
+
+// Returns the next step in finding whom `holder` had the bucket from on a level, or none if no
+// useful clue there can be reached in time.
+fn step(descent: Descent, level: Int, holder: Gatherer) -> Action? {
+  claim if result is some(action) { rules.is_safe(descent, action) }
+
   match descent.whereabouts {
     :at_the_hole => :climb_down
     :hauled_out => none
@@ -56,6 +85,10 @@ fn Lead.priority(self) -> (Bool, Int, Int, Int) {
 }
 
 fn leads(descent: Descent, here: Int, level: Int, holder: Gatherer) -> List<Lead> {
+  claim every lead in result {
+    descent.evidence.cave.is_dry(lead.chamber, descent.minute + search_minutes)
+  }
+
   evidence = descent.evidence
   var found = List<Lead>()
   for chamber in evidence.cave.row(level) {

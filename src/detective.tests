@@ -1,4 +1,4 @@
-import ./samples { after }
+import ./samples { after, next_action }
 
 test "the detective solves the small case, one level at a time" {
   var actions = List<Action>()
@@ -22,6 +22,9 @@ test "the detective doesn't start a search that the water would end" {
   expect next_action(after([Action.climb_down] + List.filled(9, Action.wait))) == :walk(2)
 }
 
-test "the detective has no advice once the level has flooded" {
-  expect next_action(after([Action.climb_down, :walk(0)] + List.filled(16, Action.wait))) is none
+test "the detective moves up a level once one has flooded, and has no advice when time is up" {
+  in_library = [Action.climb_down, :walk(0)]
+  expect advice(after(in_library + List.filled(16, Action.wait)))
+    == Advice { level: 0, who: :agatha, action: :search(:floor) }
+  expect advice(after(in_library + List.filled(26, Action.wait))) is none
 }

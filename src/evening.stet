@@ -58,3 +58,14 @@ pub fn Evening.bringer(self) -> Gatherer { carry(@collisions, @picker) }
 pub fn Evening.holder_before(self, chamber: Int) -> Gatherer {
   carry(@collisions[..chamber], @picker)
 }
+
+// Each collision passes the bucket on from whoever had it after all those before.
+pub proof fn carry_one_more(collisions: [Collision], holder: Gatherer, done: Int) {
+  require 0 <= done < collisions.size
+  claim carry(collisions[..done + 1], holder)
+    == collisions[done].passes_on(carry(collisions[..done], holder))
+
+  if done > 0 {
+    carry_one_more(collisions[1..], collisions[0].passes_on(holder), done - 1)
+  }
+}

@@ -1,7 +1,7 @@
 // All that the player knows, and what follows from it. Nothing here can see what really happened.
 import ./cast { Gatherer, Marks, Spot }
 import ./cave { Cave }
-import ./evening { Collision, Evening, buckets_stay_apart, carry }
+import ./evening { Collision, Evening, carry_one_more }
 
 pub data Clue { chamber: Int, spot: Spot, marks: Marks }
 
@@ -74,18 +74,31 @@ pub fn Evidence.suspects(self) -> List<Gatherer> {
 // Returns everyone who could have had the bucket just before the collision in a chamber.
 pub fn Evidence.holders_before(self, chamber: Int) -> List<Gatherer> {
   claim every evening: Evening {
-    if chamber == 0 and @fits(evening) { result.has(evening.picker) }
+    if @fits(evening) { result.has(evening.holder_before(chamber)) }
   }
 
-  trails = @trails(chamber)
-  prove every evening: Evening {
-    if chamber == 0 and @fits(evening) { trails.any(trail => trail.holder == evening.picker) }
-  } by {
-    if trails.keys().first_where(trail => trail.follows(evening, @cave, 0)) is some(trail) {
-      if trail.holder != evening.picker {
-        buckets_stay_apart(evening.collisions, trail.holder, evening.picker)
-      }
+  @trace_back(chamber, @cave.chambers.size, @bringer)
+}
+
+// Returns everyone who could have carried the bucket into a level, if `carrier` carried it out.
+pub fn Evidence.sources(self, level: Int, carrier: Gatherer) -> List<Gatherer> {
+  @trace_back(@cave.count_above(level), @cave.count_above(level + 1), carrier)
+}
+
+// Returns everyone who could have had the bucket before `chamber`, if `carrier` had it before
+// `end`.
+fn Evidence.trace_back(self, chamber: Int, end: Int, carrier: Gatherer) -> List<Gatherer> {
+  claim every evening: Evening {
+    if @fits(evening) and evening.holder_before(end) == carrier {
+      result.has(evening.holder_before(chamber))
     }
+  }
+
+  trails = @trails(chamber, end, carrier)
+  prove every evening: Evening {
+    if @fits(evening) { @party.has(evening.holder_before(chamber)) }
+  } by {
+    stays_in_party(self, evening, chamber)
   }
 
   @party.filter(who => trails.any(trail => trail.holder == who))
@@ -95,20 +108,20 @@ pub fn Evidence.holders_before(self, chamber: Int) -> List<Gatherer> {
 // level, so it remembers the collisions that it has used on the level that it's still climbing.
 data Trail { holder: Gatherer, used: List<Collision> }
 
-fn Evidence.trails(self, chamber: Int) -> Set<Trail> {
-  require 0 <= chamber <= @cave.chambers.size
+fn Evidence.trails(self, chamber: Int, end: Int, carrier: Gatherer) -> Set<Trail> {
+  require 0 <= chamber <= end <= @cave.chambers.size
   claim every evening: Evening {
-    if @fits(evening) {
+    if @fits(evening) and evening.holder_before(end) == carrier {
       result.keys().any(trail => trail.follows(evening, @cave, chamber))
     }
   }
 
-  if chamber == @cave.chambers.size { return Set.of([Trail { holder: @bringer, used: [] }]) }
+  if chamber == end { return Set.of([Trail { holder: carrier, used: [] }]) }
 
-  later = @trails(chamber + 1).keys()
+  later = @trails(chamber + 1, end, carrier).keys()
   trails = extend(later, @explanations(chamber), @cave.is_highest_on_level(chamber))
   prove every evening: Evening {
-    if @fits(evening) {
+    if @fits(evening) and evening.holder_before(end) == carrier {
       trails.keys().any(trail => trail.follows(evening, @cave, chamber))
     }
   } by {
@@ -153,7 +166,7 @@ fn Trail.back_through(self, collision: Collision, leaves_level: Bool) -> Trail {
 spec fn Trail.follows(self, evening: Evening, cave: Cave, chamber: Int) -> Bool {
   0 <= chamber
     and chamber + @used.size <= evening.collisions.size == cave.chambers.size
-    and carry(evening.collisions[chamber..], @holder) == evening.bringer()
+    and @holder == evening.holder_before(chamber)
     and every i in 0..@used.size {
       chamber > 0
         and @used[i] == evening.collisions[chamber + i]
@@ -168,4 +181,17 @@ proof fn still_follows(evidence: Evidence, evening: Evening, chamber: Int, trail
   claim trail.allows(evening.collisions[chamber])
   claim trail.back_through(evening.collisions[chamber], evidence.cave.is_highest_on_level(chamber))
     .follows(evening, evidence.cave, chamber)
+
+  carry_one_more(evening.collisions, evening.picker, chamber)
+}
+
+// The bucket never leaves the party.
+proof fn stays_in_party(evidence: Evidence, evening: Evening, chamber: Int) {
+  require 0 <= chamber <= evening.collisions.size, evidence.fits(evening)
+  claim evidence.party.has(evening.holder_before(chamber))
+
+  if chamber > 0 {
+    stays_in_party(evidence, evening, chamber - 1)
+    carry_one_more(evening.collisions, evening.picker, chamber - 1)
+  }
 }

@@ -44,8 +44,8 @@ pub spec fn Mystery.follows_detective(self, stops: [Descent]) -> Bool {
     and start.evidence.cave == @cave
     and start.evidence.party == @party
     and every i in 1..stops.size {
-      detective.next_action(stops[i - 1]) is some(action)
-        and rules.is_step(stops[i - 1], action, stops[i], @evening)
+      detective.advice(stops[i - 1]) is some(advised)
+        and rules.is_step(stops[i - 1], advised.action, stops[i], @evening)
     }
 }
 
@@ -132,12 +132,12 @@ pub fn Mystery.is_fair(self) -> Bool {
 
   var descent = Descent(@briefing())
   spec var stops: [Descent] = [descent]
-  while detective.next_action(descent) is some(action) {
+  while detective.advice(descent) is some(advised) {
     invariant @follows_detective(stops) and identical(stops[stops.size - 1], descent)
     invariant descent.whereabouts is not :hauled_out
     invariant if @briefing().fits(@evening) { descent.evidence.fits(@evening) }
 
-    if descent.act(action, @evening) is :refused(_) | :caught_in(_) {
+    if descent.act(advised.action, @evening) is :refused(_) | :caught_in(_) {
       panic("the detective only takes steps that there's time for")
     }
 

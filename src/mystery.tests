@@ -2,7 +2,7 @@ import codec
 import sha256
 import ./cast { Spot }
 import ./evidence { Clue }
-import ./samples { castings, no_clues, small_cave, small_evening, wanderings }
+import ./samples { castings, next_action, no_clues, small_cave, small_evening, wanderings }
 
 test "a case's number and tide decide the case" {
   tide = each(Tide.all)
@@ -110,7 +110,7 @@ test "the clues on the detective's route fit the picker and nobody else" {
   mystery = deal(tide, each(1..=20))
   var descent = Descent(mystery.briefing())
   expect pickers_that_fit(mystery, []) == mystery.party
-  while detective.next_action(descent) is some(action) { _ = descent.act(action, mystery.evening) }
+  while next_action(descent) is some(action) { _ = descent.act(action, mystery.evening) }
   expect descent.whereabouts is :inside(_)
   expect pickers_that_fit(mystery, descent.evidence.clues) == [mystery.evening.picker]
 }

@@ -53,6 +53,15 @@ pub spec fn is_step(before: Descent, action: Action, after: Descent, evening: Ev
     }
 }
 
+// Says whether a player who tries an action can't be hauled out for it, whatever they find.
+pub spec fn is_safe(before: Descent, action: Action) -> Bool {
+  every after: Descent {
+    every evening: Evening {
+      if is_step(before, action, after, evening) { after.whereabouts is not :hauled_out }
+    }
+  }
+}
+
 spec fn is_shortest_walk(before: Descent, here: Int, there: Int, passages: Int) -> Bool {
   cave = before.evidence.cave
   cave.can_walk(here, there, before.minute, passages)

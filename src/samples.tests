@@ -4,6 +4,7 @@ import random
 import ./cast { Gatherer, Spot }
 import ./cave { Cave, Chamber }
 import ./descent { Action, Descent }
+import ./detective
 import ./evening { Collision, Evening }
 import ./evidence { Clue, Evidence }
 import ./mystery { Mystery }
@@ -51,6 +52,8 @@ pub fn after(actions: [Action]) -> Descent {
   for action in actions { _ = descent.act(action, small_evening()) }
   descent
 }
+
+pub fn next_action(descent: Descent) -> Action? { detective.advice(descent)?.action }
 
 // Returns each state of an aimless trip, from the hole to being hauled out. It mostly leaves a
 // chamber in time, so that it sees the upper levels and the late floods too.

@@ -44,14 +44,23 @@ pub fn hint(descent: Descent) -> List<Text> {
     :solved(picker) => ["You have enough. Only one person fits.", advice("name {picker.name}")]
     :tracing(level, holder) => {
       known = "{holder.title} carried the bucket out of level {level + 1}."
-      if detective.next_action(descent) is some(action) {
-        return ["{known} Who carried it in?", advice(wording(action, evidence))]
+      advised = detective.advice(descent)
+        else return ["{known} {past_settling("so you'll have to gamble", evidence)}"]
+      next = if advised.level == level {
+        "Who carried it in?"
+      } else {
+        past_settling("but more clues may shorten the list", evidence)
+          + " Follow {advised.who.title} on level {advised.level + 1}."
       }
 
-      gamble = "Who carried it in is past settling now, so you'll have to gamble."
-      ["{known} {gamble} So far, the picker could be {any_of(evidence.suspects())}."]
+      ["{known} {next}", advice(wording(advised.action, evidence))]
     }
   }
+}
+
+fn past_settling(outlook: Str, evidence: Evidence) -> Text {
+  suspects = any_of(evidence.suspects())
+  "Who carried it in is past settling now, {outlook}. So far, the picker could be {suspects}."
 }
 
 // A command gets a line of its own, so that it's never wrapped.

@@ -3,7 +3,7 @@ import ./cave { Tide }
 import ./evening { Collision }
 import ./evidence { Clue }
 import ./mystery { Mystery }
-import ./samples { after, castings, cells, wanderings }
+import ./samples { after, castings, cells, next_action, wanderings }
 
 test "thinking about someone says where they were, might have been and weren't" {
   descent = after([:climb_down, :search(:pool), :walk(2), :search(:wall), :walk(0), :search(:wall)])
@@ -41,7 +41,7 @@ test "a hint admits it when the clues are gone" {
 // Returns the player now, and after each step that the detective advises.
 fn advised_trip(dealt: Mystery, start: Descent) -> List<Descent> {
   var descent = copy start, stops: List<Descent> = [start]
-  while detective.next_action(descent) is some(action) {
+  while next_action(descent) is some(action) {
     expect descent.act(action, dealt.evening) is :arrived | :found(_)
     stops.push(descent)
   }
@@ -134,7 +134,7 @@ test "however the player has strayed, a hint is true and safe to follow" (tide: 
 
     carrier = dealt.evening.holder_before((level + 1) * tide.width)
     expect told[0].starts_with("{carrier.title} carried the bucket out of level {level + 1}.")
-    if detective.next_action(descent) is some(action) {
+    if next_action(descent) is some(action) {
       var follower = copy descent
       expect follower.act(action, dealt.evening) is :arrived | :found(_)
     } else {
@@ -245,7 +245,7 @@ test "past a lost level, a hint follows the first open person on the lowest leve
       "{lost} but more clues may shorten the list. {list} Follow {who.title} on level {level + 1}."
     }
 
-  action = detective.next_action(descent) else panic("there's a step to take")
+  action = next_action(descent) else panic("there's a step to take")
   chamber = if action is :walk(there) { there } else { here }
   expect dealt.cave.chambers[chamber].level == level and has_news_in_reach(dealt, descent, chamber)
 }
