@@ -1,24 +1,21 @@
 # Notes
 
 ## Open questions
-- SPEC.md doesn't say whether someone who is hauled out may still name the picker. Here they may,
-  with the notes that they have. What they lose is every clue that they hadn't reached.
 - "Some route" could mean one that only a clairvoyant would take. Here it means more: a route that
   can be chosen step by step, from the map and the clues found so far. But only the route that the
   hints take is promised. The same method, with its ties broken the other way, runs out of time in
   7% of spring cases, 1% of ordinary ones and no neap ones (of cases 1 to 2,000). Should every equally
   good choice win? That would change the case that some numbers give.
-- Is `look wall` searching or thinking? Here it's a search, and costs 2 minutes. It could be a free
-  reminder to type `search wall`.
 
 ## Rules that must always hold
 1. Exactly one person fits the evidence, and it's the person who filled the bucket.
 2. I can always reach enough clues before they flood, by following the hints from the start. They
    know only what I know.
 3. The wreckage never lies, and nothing gives away more than I've found.
-4. Moving and searching cost time. Thinking is free, and so is a line that isn't understood.
+4. Moving and searching cost time. Thinking is free, and so is a line that isn't understood. Looking
+   at a spot, as in `look wall`, is a search.
 5. The tide takes the lowest chamber first. I never stand or search under water: if I linger, I'm
-   hauled out, and I keep my notes.
+   hauled out. I keep my notes, and may still name the picker.
 6. I win if I name the true picker, and only then.
 7. The replay shows every collision, in order, and agrees with the clues and the verdict.
 8. Nobody in the cast is clumsy while they can see.

@@ -150,6 +150,14 @@ test "someone who was hauled out can't go back, but can still win" {
   expect game.enter("name agatha").contains("you are RIGHT")
 }
 
+test "someone who was hauled out for looking at a wall is told to gamble, and may" {
+  var game = Game(mystery.deal(:neap, 1))
+  expect game.enter("down" + ", wait".repeat(9) + ", look wall").contains("hauled out")
+  expect game.enter("hint")
+    .ends_with("gamble. So far, the picker could be Agatha, Cosmo, Dorrit, Edgar or Fenna.")
+  expect game.enter("name dorrit").contains("you are RIGHT")
+}
+
 test "each tide has the party, the cave and the timetable that README.md gives" {
   (tide, gatherers, levels, width, pace) =
     each((Tide.neap, 5, 3, 2, 6), (Tide.ordinary, 7, 4, 3, 5), (Tide.spring, 8, 5, 3, 4))

@@ -76,6 +76,51 @@ test "when level 3 of case 71 gets away, the hints lead on to two suspects" {
   ]
 }
 
+// Sums up the hints that lead on uphill, with a line for each person who is followed.
+fn uphill_steps(hints: [List<Text>]) -> List<Text> {
+  var lines = List<Text>(), followed = ""
+  for told in hints {
+    (_, some(whom)) = told[0].cut_text("Follow ") else continue
+    step = told[1].trim_prefix("  Try: ").lower_ascii()
+    if whom == followed {
+      lines[lines.size - 1].add(", {step}")
+    } else {
+      lines.push("{whom.trim_suffix(".")}: {step}")
+    }
+
+    followed = whom
+  }
+
+  lines
+}
+
+test "the steps uphill are those of a hint that knew who had the bucket" {
+  set_time_limit(120s)
+  expect uphill_steps(hints_after(mystery.deal(:ordinary, 71), whole_first_chamber)) == [
+    "Edgar on level 2: go gullet, search wall, go chapel, search wall, search floor",
+    "Ivo on level 2: go organ, search pool",
+    "Cosmo on level 1: go scullery, search floor, go laundry, search wall, search pool",
+    "Gus on level 1: go scullery, search pool",
+  ]
+
+  dawdling = whole_first_chamber + [:wait, :wait, :wait]
+  late = hints_after(mystery.deal(:ordinary, 3), dawdling)
+  expect late[late.size - 1][0].ends_with("gamble. So far, the picker could be Barnaby or Hester.")
+  expect uphill_steps(late) == [
+    "Dorrit on level 2: go bakery, search wall, search pool, go ballroom, search wall, go pantry, search wall, search floor",
+    "Dorrit on level 1: go aquarium, search wall, search floor, go scullery, search floor, search pool",
+  ]
+
+  expect uphill_steps(hints_after(mystery.deal(:spring, 8), whole_first_chamber)) == [
+    "Agatha on level 4: go laundry, search wall, search pool",
+    "Edgar on level 4: go sauna, search floor, search pool",
+    "Barnaby on level 3: go alley, search pool, go scullery, search pool, search floor",
+    "Agatha on level 2: go pantry, search wall, go gullet, search wall, search floor, go parlour, search wall",
+    "Dorrit on level 2: search pool",
+    "Agatha on level 1: go boudoir, search wall, go aquarium, search wall, search floor, search pool",
+  ]
+}
+
 // Says whether two people would have left the marks that have been found in a chamber.
 fn could_have_met(evidence: Evidence, chamber: Int, one: Gatherer, other: Gatherer) -> Bool {
   one != other and evidence.clues.filter(clue => clue.chamber == chamber).all(clue => {
