@@ -1,6 +1,7 @@
 import codec
 import sha256
-import ./cast { Spot }
+import ./cast { Marks, Spot }
+import ./descent { Action }
 import ./evidence { Clue }
 import ./samples { castings, next_action, no_clues, small_cave, small_evening, wanderings }
 
@@ -113,6 +114,44 @@ test "the clues on the detective's route fit the picker and nobody else" {
   while next_action(descent) is some(action) { _ = descent.act(action, mystery.evening) }
   expect descent.whereabouts is :inside(_)
   expect pickers_that_fit(mystery, descent.evidence.clues) == [mystery.evening.picker]
+}
+
+// Returns the step that a hint gives, and if it's a search, that of each other spot here which
+// would tell as much and where the mark of the person who is followed is just as rare.
+fn toss_up(descent: Descent) -> List<Action> {
+  advised = detective.advice(descent) else return []
+  (:search(hinted), :inside(here)) =
+    (advised.action, descent.whereabouts) else return [advised.action]
+  evidence = descent.evidence
+  sharers =
+    Spot.all.map(spot => evidence.party.count(who => who.quirk(spot) == advised.who.quirk(spot)))
+  pairs = castings(evidence.party, [here], evidence.clues)
+  Spot.all
+    .filter(spot => {
+      sharers[Int(spot)] == sharers[Int(hinted)]
+        and evidence.cave.chambers[here].room.spoiled != spot
+        and Set.of(pairs.map(pair => Marks(pair[0].quirk(spot), pair[1].quirk(spot)))).size > 1
+    })
+    .map(spot => :search(spot))
+}
+
+fn Mystery.after_hints(self, take descent: Descent) -> Descent {
+  while next_action(descent) is some(action) { _ = descent.act(action, @evening) }
+  descent
+}
+
+test "in case 184, either side of a toss-up leaves just the picker" {
+  mystery = deal(:ordinary, 184)
+  var descent = Descent(mystery.briefing())
+  while next_action(descent) is some(hinted) {
+    for action in toss_up(descent) {
+      var other = copy descent
+      _ = other.act(action, mystery.evening)
+      expect mystery.after_hints(other).evidence.suspects() == [mystery.evening.picker]
+    }
+
+    _ = descent.act(hinted, mystery.evening)
+  }
 }
 
 test "off that route too, the suspects are those who fit, and one is named once they're alone" {
