@@ -28,45 +28,54 @@ pub fn progress(evidence: Evidence) -> Progress {
   :solved(holder)
 }
 
-// Whom to follow on which level, and the next step in doing so.
-pub data Advice { level: Int, who: Gatherer, action: Action }
+// Whom to follow on which level, and how. A hint gives the first of the steps. If there are more,
+// it's a toss-up: they're searches of the same chamber, and just as good.
+pub data Advice { level: Int, who: Gatherer, steps: List<Action> } where steps.size > 0
 
 // Follows the first open person on the lowest level that has a useful clue in reach. Someone is
 // open if they may have carried the bucket out of a level, and it isn't settled whom they had it
-// from. Returns none if the case is solved, or no clue that could shorten the list can be reached
-// in time.
+// from. Returns none if the case is solved, or no clue that could shorten the list is in reach.
 pub fn advice(descent: Descent) -> Advice? {
   // Whatever a hint says to do, the player is still dry when it's done.
-  claim if result is some(advised) { rules.is_safe(descent, advised.action) }
+  claim if result is some(advised) {
+    every step in advised.steps { rules.is_safe(descent, step) }
+  }
 
   evidence = descent.evidence
   :tracing(certain, holder) = progress(evidence) else return none
-  if step(descent, certain, holder) is some(action) {
-    return Advice { level: certain, who: holder, action }
-  }
+  if follow(descent, certain, holder) is some(advised) { return advised }
 
   for level in reverse 0..certain {
     carriers = evidence.holders_before(evidence.cave.count_above(level + 1))
     who = carriers.first_where(carrier => evidence.sources(level, carrier).size > 1) else continue
-    if step(descent, level, who) is some(action) { return Advice { level, who, action } }
+    if follow(descent, level, who) is some(advised) { return advised }
   }
 
   none
 }
 
-// Returns the next step in finding whom `holder` had the bucket from on a level, or none if no
-// useful clue there can be reached in time.
-fn step(descent: Descent, level: Int, holder: Gatherer) -> Action? {
-  claim if result is some(action) { rules.is_safe(descent, action) }
+// Says how to find whom someone had the bucket from on a level. Returns none if no useful clue there
+// can be reached in time.
+fn follow(descent: Descent, level: Int, who: Gatherer) -> Advice? {
+  claim if result is some(advised) {
+    every step in advised.steps { rules.is_safe(descent, step) }
+  }
 
-  match descent.whereabouts {
-    :at_the_hole => :climb_down
-    :hauled_out => none
+  steps: List<Action> = match descent.whereabouts {
+    :at_the_hole => [:climb_down]
+    :hauled_out => return none
     :inside(here) => {
-      lead = try leads(descent, here, level, holder).min_by(lead => lead.priority())
-      if lead.chamber == here { :search(lead.spot) } else { :walk(lead.chamber) }
+      found = leads(descent, here, level, who)
+      best = try found.min_by(lead => lead.priority())
+      if best.chamber == here {
+        found.filter(lead => lead.priority() == best.priority()).map(lead => :search(lead.spot))
+      } else {
+        [:walk(best.chamber)]
+      }
     }
   }
+
+  Advice { level, who, steps }
 }
 
 // A search that could be finished in time, and whose result isn't known already.

@@ -25,6 +25,6 @@ test "the detective doesn't start a search that the water would end" {
 test "the detective moves up a level once one has flooded, and has no advice when time is up" {
   in_library = [Action.climb_down, :walk(0)]
   expect advice(after(in_library + List.filled(16, Action.wait)))
-    == Advice { level: 0, who: :agatha, action: :search(:floor) }
+    == Advice { level: 0, who: :agatha, steps: [:search(:floor)] }
   expect advice(after(in_library + List.filled(26, Action.wait))) is none
 }

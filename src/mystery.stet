@@ -36,16 +36,33 @@ pub spec fn Mystery.is_solved_by(self, stops: [Descent]) -> Bool {
 }
 
 // Says whether a trip starts with just the briefing and keeps to the rules, and each of its steps
-// was chosen from nothing but what the player knew by then.
+// is the one that a hint gave, or another side of its toss-up.
 pub spec fn Mystery.follows_detective(self, stops: [Descent]) -> Bool {
   start = stops.first() else return false
   start.whereabouts is :at_the_hole
     and start.evidence.clues.is_empty()
     and start.evidence.cave == @cave
     and start.evidence.party == @party
+    and start.evidence.bringer == @evening.bringer()
     and every i in 1..stops.size {
       detective.advice(stops[i - 1]) is some(advised)
-        and rules.is_step(stops[i - 1], advised.action, stops[i], @evening)
+        and any step in advised.steps { rules.is_step(stops[i - 1], step, stops[i], @evening) }
+    }
+}
+
+// Says whether a trip is still dry, and either the hints have a step that can be taken, or exactly
+// one person fits the evidence and it's the picker. Each step takes time, so it can't go on
+// forever.
+pub spec fn Mystery.is_on_course(self, stops: [Descent]) -> Bool {
+  end = stops.last() else return false
+  end.whereabouts is not :hauled_out
+    and end.minute >= stops.size - 1
+    and end.evidence.fits(@evening)
+    and match detective.advice(end) {
+      some(advised) => every step in advised.steps { rules.is_possible(end, step) }
+      none => every other: Evening {
+        if end.evidence.fits(other) { other.picker == @evening.picker }
+      }
     }
 }
 
@@ -56,6 +73,9 @@ pub fn deal(tide: Tide, number: Int) -> Mystery {
 
   // Rules 1 and 2.
   claim any trip: Trip { result.is_solved_by(trip.stops) }
+  claim every trip: Trip {
+    if result.follows_detective(trip.stops) { result.is_on_course(trip.stops) }
+  }
 
   var rng = random.stream(number, Int(tide))
   loop {
@@ -137,7 +157,7 @@ pub fn Mystery.is_fair(self) -> Bool {
     invariant descent.whereabouts is not :hauled_out
     invariant if @briefing().fits(@evening) { descent.evidence.fits(@evening) }
 
-    if descent.act(advised.action, @evening) is :refused(_) | :caught_in(_) {
+    if descent.act(advised.steps[0], @evening) is :refused(_) | :caught_in(_) {
       panic("the detective only takes steps that there's time for")
     }
 

@@ -121,7 +121,7 @@ test "the clues on the detective's route fit the picker and nobody else" {
 fn toss_up(descent: Descent) -> List<Action> {
   advised = detective.advice(descent) else return []
   (:search(hinted), :inside(here)) =
-    (advised.action, descent.whereabouts) else return [advised.action]
+    (advised.steps[0], descent.whereabouts) else return [advised.steps[0]]
   evidence = descent.evidence
   sharers =
     Spot.all.map(spot => evidence.party.count(who => who.quirk(spot) == advised.who.quirk(spot)))
@@ -151,6 +151,23 @@ test "in case 184, either side of a toss-up leaves just the picker" {
     }
 
     _ = descent.act(hinted, mystery.evening)
+  }
+}
+
+test "however the toss-ups are settled, the hints leave just the picker" {
+  set_time_limit(120s)
+  number = each(1..=20)
+  mystery = deal(each(Tide.all), number)
+  var rng = random.new(number)
+  for _ in 0..4 {
+    var descent = Descent(mystery.briefing())
+    while detective.advice(descent) is some(advised) {
+      expect advised.steps == toss_up(descent)
+      step = advised.steps[rng.below(advised.steps.size)]
+      expect descent.act(step, mystery.evening) is :arrived | :found(_)
+    }
+
+    expect descent.evidence.suspects() == [mystery.evening.picker]
   }
 }
 

@@ -53,7 +53,7 @@ pub fn hint(descent: Descent) -> List<Text> {
           + " Follow {advised.who.title} on level {advised.level + 1}."
       }
 
-      ["{known} {next}", advice(wording(advised.action, evidence))]
+      ["{known} {next}", advice(wording(advised.steps[0], evidence))]
     }
   }
 }
