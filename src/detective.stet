@@ -17,11 +17,14 @@ pub fn progress(evidence: Evidence) -> Progress {
     }
   }
 
+  cave = evidence.cave
   var holder = evidence.bringer
-  for chamber in reverse 0..evidence.cave.chambers.size {
-    if not evidence.cave.is_highest_on_level(chamber) { continue }
-    [earlier] = evidence.holders_before(chamber)
-      else return :tracing(evidence.cave.chambers[chamber].level, holder)
+  for level in reverse 0..cave.chambers[cave.lowest()].level + 1 {
+    invariant every evening: Evening {
+      if evidence.fits(evening) { holder == evening.holder_before(cave.count_above(level)) }
+    }
+
+    [earlier] = evidence.sources(level, holder) else return :tracing(level, holder)
     holder = earlier
   }
 
@@ -54,8 +57,8 @@ pub fn advice(descent: Descent) -> Advice? {
   none
 }
 
-// Says how to find whom someone had the bucket from on a level. Returns none if no useful clue there
-// can be reached in time.
+// Says how to find whom someone had the bucket from on a level. Returns none if no useful clue
+// there can be reached in time.
 fn follow(descent: Descent, level: Int, who: Gatherer) -> Advice? {
   claim if result is some(advised) {
     every step in advised.steps { rules.is_safe(descent, step) }
@@ -65,7 +68,7 @@ fn follow(descent: Descent, level: Int, who: Gatherer) -> Advice? {
     :at_the_hole => [:climb_down]
     :hauled_out => return none
     :inside(here) => {
-      found = leads(descent, here, level, who)
+      found = leads(descent.evidence.on_level(level), here, descent.minute, level, who)
       best = try found.min_by(lead => lead.priority())
       if best.chamber == here {
         found.filter(lead => lead.priority() == best.priority()).map(lead => :search(lead.spot))
@@ -93,18 +96,13 @@ fn Lead.priority(self) -> (Bool, Int, Int, Int) {
   (not @fits_holder, @minutes_away, -@chamber, @lookalikes)
 }
 
-fn leads(descent: Descent, here: Int, level: Int, holder: Gatherer) -> List<Lead> {
-  claim every lead in result {
-    descent.evidence.cave.is_dry(lead.chamber, descent.minute + search_minutes)
-  }
+fn leads(evidence: Evidence, here: Int, minute: Size, level: Int, holder: Gatherer) -> List<Lead> {
+  claim every lead in result { evidence.cave.is_dry(lead.chamber, minute + search_minutes) }
 
-  evidence = descent.evidence
   var found = List<Lead>()
   for chamber in evidence.cave.row(level) {
-    minutes_away = evidence.cave.walking_time(here, chamber, descent.minute) else continue
-    if not evidence.cave.is_dry(chamber, descent.minute + minutes_away + search_minutes) {
-      continue
-    }
+    minutes_away = evidence.cave.walking_time(here, chamber, minute) else continue
+    if not evidence.cave.is_dry(chamber, minute + minutes_away + search_minutes) { continue }
 
     explanations = evidence.explanations(chamber)
     fits_holder = explanations.any(collision => collision.involves(holder))

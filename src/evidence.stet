@@ -82,7 +82,19 @@ pub fn Evidence.holders_before(self, chamber: Int) -> List<Gatherer> {
 
 // Returns everyone who could have carried the bucket into a level, if `carrier` carried it out.
 pub fn Evidence.sources(self, level: Int, carrier: Gatherer) -> List<Gatherer> {
-  @trace_back(@cave.count_above(level), @cave.count_above(level + 1), carrier)
+  claim every evening: Evening {
+    if @fits(evening) and evening.holder_before(@cave.count_above(level + 1)) == carrier {
+      result.has(evening.holder_before(@cave.count_above(level)))
+    }
+  }
+
+  @on_level(level).trace_back(@cave.count_above(level), @cave.count_above(level + 1), carrier)
+}
+
+// Leaves out the clues of every other level, which say nothing about who hit whom on this one.
+pub fn Evidence.on_level(self, level: Int) -> Evidence {
+  (first, end) = (@cave.count_above(level), @cave.count_above(level + 1))
+  Evidence { ..self, clues: @clues.filter(clue => first <= clue.chamber < end) }
 }
 
 // Returns everyone who could have had the bucket before `chamber`, if `carrier` had it before
