@@ -117,8 +117,10 @@ fn Evidence.trace_back(self, chamber: Int, end: Int, carrier: Gatherer) -> List<
 }
 
 // One way that the evening could have gone from some chamber onward. Nobody collides twice on a
-// level, so it remembers the collisions that it has used on the level that it's still climbing.
-data Trail { holder: Gatherer, used: List<Collision> }
+// level, so it remembers who has fallen on the level that it's still climbing.
+data Trail { holder: Gatherer, has_fallen: [Bool; cast_size] = [false; cast_size] }
+
+const cast_size = Gatherer.all.size
 
 fn Evidence.trails(self, chamber: Int, end: Int, carrier: Gatherer) -> Set<Trail> {
   require 0 <= chamber <= end <= @cave.chambers.size
@@ -128,7 +130,7 @@ fn Evidence.trails(self, chamber: Int, end: Int, carrier: Gatherer) -> Set<Trail
     }
   }
 
-  if chamber == end { return Set.of([Trail { holder: carrier, used: [] }]) }
+  if chamber == end { return Set.of([Trail { holder: carrier }]) }
 
   later = @trails(chamber + 1, end, carrier).keys()
   trails = extend(later, @explanations(chamber), @cave.is_highest_on_level(chamber))
@@ -164,25 +166,28 @@ fn extend(trails: [Trail], collisions: [Collision], leaves_level: Bool) -> Set<T
 }
 
 fn Trail.allows(self, collision: Collision) -> Bool {
-  @used.all(other => not other.involves(collision.first) and not other.involves(collision.second))
+  not @has_fallen[Int(collision.first)] and not @has_fallen[Int(collision.second)]
 }
 
 fn Trail.back_through(self, collision: Collision, leaves_level: Bool) -> Trail {
-  Trail {
-    holder: collision.passes_on(@holder),
-    used: if leaves_level { [] } else { [collision] + @used },
-  }
+  holder = collision.passes_on(@holder)
+  if leaves_level { return Trail { holder } }
+
+  var has_fallen = @has_fallen
+  has_fallen[Int(collision.first)] = true
+  has_fallen[Int(collision.second)] = true
+  Trail { holder, has_fallen }
 }
 
-// Says whether this is the trail that an evening really took, from a chamber onward.
+// Says whether a trail has the true holder before a chamber, and allows what really happened on the
+// rest of its level.
 spec fn Trail.follows(self, evening: Evening, cave: Cave, chamber: Int) -> Bool {
-  0 <= chamber
-    and chamber + @used.size <= evening.collisions.size == cave.chambers.size
+  0 <= chamber <= evening.collisions.size == cave.chambers.size
     and @holder == evening.holder_before(chamber)
-    and every i in 0..@used.size {
-      chamber > 0
-        and @used[i] == evening.collisions[chamber + i]
-        and cave.chambers[chamber + i].level == cave.chambers[chamber - 1].level
+    and every higher in 0..chamber {
+      if cave.chambers[higher].level == cave.chambers[chamber - 1].level {
+        @allows(evening.collisions[higher])
+      }
     }
 }
 
