@@ -1,16 +1,14 @@
 # Notes
 
 ## Open questions
-- "Some route" could mean one that only a clairvoyant would take. Here it means more: a route that
-  can be chosen step by step, from the map and the clues found so far. But only the route that the
-  hints take is promised. The same method, with its ties broken the other way, runs out of time in
-  7% of spring cases, 1% of ordinary ones and no neap ones (of cases 1 to 2,000). Should every equally
-  good choice win? That would change the case that some numbers give.
+None.
 
 ## Rules that must always hold
 1. Exactly one person fits the evidence, and it's the person who filled the bucket.
-2. I can always reach enough clues before they flood, by following the hints from the start. They
-   know only what I know.
+2. If I follow the hints from the start, I'm left with just the picker, however I settle the
+   toss-ups. A toss-up is where a hint picks one of a chamber's spots over another only because it's
+   listed first. This is SPEC.md's "some route": one that's chosen from what I know. Other sensible
+   routes needn't win.
 3. The wreckage never lies, and nothing gives away more than I've found.
 4. Moving and searching cost time. Thinking is free, and so is a line that isn't understood. Looking
    at a spot, as in `look wall`, is a search.
@@ -25,7 +23,9 @@
     clues still in reach could shorten the list.
 
 ## Other rules
-- A tide and a case number give the same case in every version of the game.
+- A tide and a case number give the same case in every version of the game that keeps rule 2.
+  It's also the case that earlier versions gave, unless a toss-up could lose that one.
+- A game starts without a noticeable wait.
 - The rope takes a minute, and leads only to the lowest chamber. There's no climbing out: the picker
   is named from wherever the player is.
 - A chamber with 2 minutes left can still be searched, and one with 0 can be left but not entered. A

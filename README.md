@@ -70,19 +70,21 @@ but the last stop at the game's state, short of the words on the screen.
 src/rules.stet has the rules of a move, a search and a wait, as the proofs read them.
 
 **Checked each time that a case is dealt:** a detective who sees only what you would see plays it
-against the same tide, and has to be left with the true picker as the only suspect. Otherwise the
-case is thrown back. It's proved that this check is enough: every case that's dealt has a trip that
-keeps to the rules, chooses each step from what's known by then, is never hauled out, and ends with
-exactly one person fitting the evidence, who is the picker. Nothing proves that its choices are the
-best ones, and an equally sensible route can still run out of time.
+against the same tide, and has to be left with the true picker as the only suspect. Where two of a
+chamber's spots are equally good, it has to win by searching either. Otherwise the case is thrown
+back. It's proved that this check is enough: in every case that's dealt, if you take the hints' steps
+from the start and settle those toss-ups in any way, you're never hauled out, each step takes time,
+and the steps only run out when exactly one person fits the evidence, who is the picker. Nothing
+proves that the hints' choices are the best ones, and another sensible route can still run out of time.
 
 **Only tested:**
 - That dealing ends without a panic, and that a number keeps giving the same case (about 200 on each
   tide are pinned).
+- That the detective notices every toss-up, and that no case is thrown back for one that it would win.
 - The numbers of gatherers and chambers above, that below the top level there's always a dry way
   out, and that the bucket changes hands on nearly every level.
 - That every suspect really does fit, against a brute-force model.
-- That following the hints from the start wins, and that they're true and can be followed once you've
+- That typing what the hints say wins, and that they're true and can be followed once you've
   strayed. After that, they can lose a case that another route would have won.
 - That past a lost level the hints follow the right person, against a brute-force model, and only say
   to gamble when no clues in reach could shorten the list.

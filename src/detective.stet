@@ -17,11 +17,27 @@ pub fn progress(evidence: Evidence) -> Progress {
     }
   }
 
+  // The trail goes up to the first level that isn't settled, and has the true holder there.
+  claim every evening: Evening {
+    if evidence.fits(evening) {
+      match result {
+        :solved(_) => settles_from(evidence, 0, evening)
+        :tracing(level, carrier) => 0 <= level <= bottom(evidence)
+          and carrier == evening.holder_before(evidence.cave.count_above(level + 1))
+          and settles_from(evidence, level + 1, evening)
+          and not settles(evidence, level, evening)
+      }
+    }
+  }
+
   cave = evidence.cave
   var holder = evidence.bringer
   for level in reverse 0..cave.chambers[cave.lowest()].level + 1 {
     invariant every evening: Evening {
-      if evidence.fits(evening) { holder == evening.holder_before(cave.count_above(level)) }
+      if evidence.fits(evening) {
+        holder == evening.holder_before(cave.count_above(level))
+          and settles_from(evidence, level, evening)
+      }
     }
 
     [earlier] = evidence.sources(level, holder) else return :tracing(level, holder)
@@ -29,6 +45,20 @@ pub fn progress(evidence: Evidence) -> Progress {
   }
 
   :solved(holder)
+}
+
+pub spec fn bottom(evidence: Evidence) -> Int {
+  evidence.cave.chambers[evidence.cave.chambers.size - 1].level
+}
+
+// Says whether the clues show whom the true carrier had the bucket from on a level.
+pub spec fn settles(evidence: Evidence, level: Int, evening: Evening) -> Bool {
+  carrier = evening.holder_before(evidence.cave.count_above(level + 1))
+  evidence.sources(level, carrier) returns _ and evidence.sources(level, carrier).size == 1
+}
+
+pub spec fn settles_from(evidence: Evidence, highest: Int, evening: Evening) -> Bool {
+  every level in highest..=bottom(evidence) { settles(evidence, level, evening) }
 }
 
 // Whom to follow on which level, and how. A hint gives the first of the steps. If there are more,
@@ -42,6 +72,13 @@ pub fn advice(descent: Descent) -> Advice? {
   // Whatever a hint says to do, the player is still dry when it's done.
   claim if result is some(advised) {
     every step in advised.steps { rules.is_safe(descent, step) }
+  }
+
+  // While the certain trail can be followed, a hint follows it.
+  claim progress(descent.evidence) returns _
+  claim match progress(descent.evidence) {
+    :solved(_) => result is none
+    :tracing(level, who) => if follow(descent, level, who) is some(advised) { result == advised }
   }
 
   evidence = descent.evidence
@@ -59,9 +96,11 @@ pub fn advice(descent: Descent) -> Advice? {
 
 // Says how to find whom someone had the bucket from on a level. Returns none if no useful clue
 // there can be reached in time.
-fn follow(descent: Descent, level: Int, who: Gatherer) -> Advice? {
+pub fn follow(descent: Descent, level: Int, who: Gatherer) -> Advice? {
   claim if result is some(advised) {
-    every step in advised.steps { rules.is_safe(descent, step) }
+    every step in advised.steps {
+      rules.is_safe(descent, step) and keeps_to(descent, step, level)
+    }
   }
 
   steps: List<Action> = match descent.whereabouts {
@@ -81,6 +120,14 @@ fn follow(descent: Descent, level: Int, who: Gatherer) -> Advice? {
   Advice { level, who, steps }
 }
 
+// Says whether a step is a move, or a search on this level.
+pub spec fn keeps_to(descent: Descent, step: Action, level: Int) -> Bool {
+  step is :climb_down | :walk(_)
+    or (step is :search(_)
+      and descent.whereabouts is :inside(here)
+      and descent.evidence.cave.chambers[here].level == level)
+}
+
 // A search that could be finished in time, and whose result isn't known already.
 data Lead {
   chamber: Int,
@@ -98,6 +145,10 @@ fn Lead.priority(self) -> (Bool, Int, Int, Int) {
 
 fn leads(evidence: Evidence, here: Int, minute: Size, level: Int, holder: Gatherer) -> List<Lead> {
   claim every lead in result { evidence.cave.is_dry(lead.chamber, minute + search_minutes) }
+  claim every lead in result {
+    0 <= lead.chamber < evidence.cave.chambers.size
+      and evidence.cave.chambers[lead.chamber].level == level
+  }
 
   var found = List<Lead>()
   for chamber in evidence.cave.row(level) {

@@ -1,11 +1,13 @@
 // Deals cases, and throws back any that's unfair or dull.
+part proofs/mystery
+
 import random { Rng }
 import ./cast { Gatherer }
 import ./cave { Cave, Tide }
-import ./descent { Descent }
-import ./detective
+import ./descent { Action, Descent, Whereabouts }
+import ./detective { Advice, bottom, settles, settles_from }
 import ./evening { Collision, Evening }
-import ./evidence { Evidence, are_apart }
+import ./evidence { Clue, Evidence, are_apart }
 import ./rules
 
 pub data Mystery { cave: Cave, party: List<Gatherer>, evening: Evening }
@@ -22,45 +24,36 @@ pub spec fn Mystery.is_on(self, tide: Tide) -> Bool {
 // The player at the hole, and then after each step.
 pub spec data Trip { stops: List<Descent> }
 
-// Says whether a trip of the detective's gets enough clues before they flood. It may owe something
-// to luck, since the cases where the detective's choices turn out badly are thrown back.
-pub spec fn Mystery.is_solved_by(self, stops: [Descent]) -> Bool {
-  end = stops.last() else return false
-  @follows_detective(stops)
-    and end.whereabouts is not :hauled_out
-    // Exactly one person fits the evidence, and it's the picker.
-    and end.evidence.fits(@evening)
-    and every other: Evening {
-      if end.evidence.fits(other) { other.picker == @evening.picker }
-    }
+// Says whether following the hints from here leaves just the picker, however the toss-ups go.
+pub spec fn Mystery.is_sure_from(self, start: Descent) -> Bool {
+  opaque
+  every trip: Trip {
+    if @follows_hints(start, trip.stops) { @is_on_course(trip.stops) }
+  }
 }
 
-// Says whether a trip starts with just the briefing and keeps to the rules, and each of its steps
-// is the one that a hint gave, or another side of its toss-up.
-pub spec fn Mystery.follows_detective(self, stops: [Descent]) -> Bool {
-  start = stops.first() else return false
-  start.whereabouts is :at_the_hole
-    and start.evidence.clues.is_empty()
-    and start.evidence.cave == @cave
-    and start.evidence.party == @party
-    and start.evidence.bringer == @evening.bringer()
-    and every i in 1..stops.size {
-      detective.advice(stops[i - 1]) is some(advised)
-        and any step in advised.steps { rules.is_step(stops[i - 1], step, stops[i], @evening) }
-    }
+// Says whether a trip keeps to the rules, and each of its steps is the one that a hint gave, or
+// another side of its toss-up.
+pub spec fn Mystery.follows_hints(self, start: Descent, stops: [Descent]) -> Bool {
+  stops.size > 0
+    and stops[0] == start
+    and every i in 1..stops.size { @is_hinted(stops[i - 1], stops[i]) }
 }
 
-// Says whether a trip is still dry, and either the hints have a step that can be taken, or exactly
-// one person fits the evidence and it's the picker. Each step takes time, so it can't go on
-// forever.
+pub spec fn Mystery.is_hinted(self, before: Descent, after: Descent) -> Bool {
+  detective.advice(before) is some(advised)
+    and any step in advised.steps { rules.is_step(before, step, after, @evening) }
+}
+
+// Says whether a trip is still dry, and the hints only stop when exactly one person fits the
+// evidence, who is the picker. Each step takes time, so they can't go on forever.
 pub spec fn Mystery.is_on_course(self, stops: [Descent]) -> Bool {
   end = stops.last() else return false
   end.whereabouts is not :hauled_out
-    and end.minute >= stops.size - 1
+    and end.minute >= stops[0].minute + stops.size - 1
     and end.evidence.fits(@evening)
-    and match detective.advice(end) {
-      some(advised) => every step in advised.steps { rules.is_possible(end, step) }
-      none => every other: Evening {
+    and if detective.advice(end) returns advised {
+      advised is not none or every other: Evening {
         if end.evidence.fits(other) { other.picker == @evening.picker }
       }
     }
@@ -72,10 +65,7 @@ pub fn deal(tide: Tide, number: Int) -> Mystery {
   claim result.is_fair()
 
   // Rules 1 and 2.
-  claim any trip: Trip { result.is_solved_by(trip.stops) }
-  claim every trip: Trip {
-    if result.follows_detective(trip.stops) { result.is_on_course(trip.stops) }
-  }
+  claim result.is_sure_from(Descent(result.briefing()))
 
   var rng = random.stream(number, Int(tide))
   loop {
@@ -144,25 +134,65 @@ fn Mystery.is_lively(self) -> Bool {
   swaps >= @cave.tide.levels - 1
 }
 
-// A case is fair if the detective, playing by the player's rules, is left with just the picker.
+// A case is fair if the detective, playing by the player's rules, is left with just the picker
+// whichever way each toss-up goes.
 pub fn Mystery.is_fair(self) -> Bool {
-  claim if result and @briefing().fits(@evening) {
-    any trip: Trip { @is_solved_by(trip.stops) }
+  proved require @briefing().fits(@evening), @runs_downhill()
+  claim if result { @is_sure_from(Descent(@briefing())) }
+
+  var won = Set<Position>()
+  start = Descent(@briefing())
+  prove @are_alike(start, start, bottom(start.evidence))
+  @always_wins(start, edit won)
+}
+
+// There can be millions of routes, but they keep meeting, so `won` has the positions that are done.
+fn Mystery.always_wins(self, descent: Descent, edit won: Set<Position>) -> Bool {
+  proved require @is_playing(descent), @are_sure(won)
+  claim @are_sure(won)
+  claim if result { @is_sure_for_all_like(descent) }
+
+  :tracing(level, holder) = detective.progress(descent.evidence) else {
+    proof all_sure_once_solved(self, descent)
+    return true
   }
 
-  var descent = Descent(@briefing())
-  spec var stops: [Descent] = [descent]
-  while detective.advice(descent) is some(advised) {
-    invariant @follows_detective(stops) and identical(stops[stops.size - 1], descent)
-    invariant descent.whereabouts is not :hauled_out
-    invariant if @briefing().fits(@evening) { descent.evidence.fits(@evening) }
+  position = Position(descent, level)
+  prove @is_at(descent, position) and position.clues_by_level.size == level + 1
+  if won.has(position) {
+    proof all_sure_at(self, descent, position)
+    return true
+  }
 
-    if descent.act(advised.steps[0], @evening) is :refused(_) | :caught_in(_) {
+  // A level that's past settling leaves two suspects or more, whatever is found above it.
+  advised = detective.follow(descent, level, holder) else return false
+  for done, step in advised.steps {
+    invariant @are_sure(won)
+    invariant every i in 0..done { @is_sure_step(position, advised.steps[i]) }
+
+    var next = copy descent
+    if next.act(step, @evening) is :refused(_) | :caught_in(_) {
       panic("the detective only takes steps that there's time for")
     }
 
-    spec stops = stops + [descent]
+    if not @always_wins(next, edit won) { return false }
+    proof step_is_sure(self, descent, position, step, next)
   }
 
-  descent.evidence.suspects() == [@evening.picker]
+  proof position_is_sure(self, descent, position, holder, advised)
+  proof all_sure_at(self, descent, position)
+  won.add(position)
+  true
+}
+
+// All that the rest of a trip depends on. It leaves out the clues of the levels that are settled,
+// since every route settles them the same way.
+data Position { whereabouts: Whereabouts, minute: Size, clues_by_level: List<List<Clue>> }
+
+fn Position.new(descent: Descent, level: Int) -> Position {
+  Position {
+    whereabouts: descent.whereabouts,
+    minute: descent.minute,
+    clues_by_level: List.filled_by(level + 1, n => descent.evidence.on_level(n).clues),
+  }
 }

@@ -45,16 +45,46 @@ test "no case number has started to give another case" {
   set_time_limit(120s)
   (tide, fingerprint) = each(
     (Tide.neap, "dc317193432a928f"),
+    (Tide.ordinary, "777f15abc20e75ec"),
+    (Tide.spring, "7a77343c8d95656a"),
+  )
+  expect fingerprint_of_cases(number => deal(tide, number)) == fingerprint
+}
+
+fn fingerprint_of_cases(case_of: fn(Int) -> Mystery) -> Text {
+  numbers = List.filled_by(200, n => n + 1) + [0, -1, 99_999, Int.max_value(), Int.min_value()]
+  records = numbers.flat_map(number => case_of(number).record())
+  codec.hex(sha256.sha256(records.join("\n"))[..8])
+}
+
+// Returns the case that a number gave when only the first side of each toss-up had to win.
+fn former_case(tide: Tide, number: Int) -> Mystery {
+  var rng = random.stream(number, Int(tide))
+  loop {
+    mystery = invent(tide, edit rng)
+    if mystery.is_lively()
+        and mystery.after_hints(Descent(mystery.briefing())).evidence.suspects().size == 1 {
+      return mystery
+    }
+  }
+}
+
+test "the former cases are those that were dealt before toss-ups counted" {
+  set_time_limit(120s)
+  (tide, fingerprint) = each(
+    (Tide.neap, "dc317193432a928f"),
     (Tide.ordinary, "4663aea9cba3d517"),
     (Tide.spring, "35898fed8f110af5"),
   )
-  expect fingerprint_of_cases(tide) == fingerprint
+  expect fingerprint_of_cases(number => former_case(tide, number)) == fingerprint
 }
 
-fn fingerprint_of_cases(tide: Tide) -> Text {
-  numbers = List.filled_by(200, n => n + 1) + [0, -1, 99_999, Int.max_value(), Int.min_value()]
-  records = numbers.flat_map(number => deal(tide, number).record())
-  codec.hex(sha256.sha256(records.join("\n"))[..8])
+// The counts are the owner's. No case that a toss-up can lose is dealt, so these are just those.
+test "a number only has a new case if a toss-up could lose its former one" {
+  set_time_limit(120s)
+  (tide, count) = each((Tide.neap, 0), (Tide.ordinary, 10), (Tide.spring, 67))
+  numbers = List.filled_by(300, n => n + 1)
+  expect numbers.count(number => deal(tide, number) != former_case(tide, number)) == count
 }
 
 test "each chamber has a collision, and nobody has two on a level" (tide: Tide, seed: Int) {
@@ -141,6 +171,8 @@ fn Mystery.after_hints(self, take descent: Descent) -> Descent {
 }
 
 test "in case 184, either side of a toss-up leaves just the picker" {
+  expect not former_case(:ordinary, 184).is_fair()
+
   mystery = deal(:ordinary, 184)
   var descent = Descent(mystery.briefing())
   while next_action(descent) is some(hinted) {
