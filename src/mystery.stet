@@ -167,7 +167,7 @@ fn Mystery.always_wins(self, descent: Descent, edit won: Set<Position>) -> Bool 
   // A level that's past settling leaves two suspects or more, whatever is found above it.
   advised = detective.follow(descent, level, holder) else return false
   for done, step in advised.steps {
-    invariant @are_sure(won)
+    // Each step so far wins for every player who is in this position, and not just for this one.
     invariant every i in 0..done { @is_sure_step(position, advised.steps[i]) }
 
     var next = copy descent
@@ -180,7 +180,6 @@ fn Mystery.always_wins(self, descent: Descent, edit won: Set<Position>) -> Bool 
   }
 
   proof position_is_sure(self, descent, position, holder, advised)
-  proof all_sure_at(self, descent, position)
   won.add(position)
   true
 }

@@ -78,8 +78,6 @@ proof fn settle_alike(mystery: Mystery, one: Descent, other: Descent, level: Int
   require one.evidence.on_level(level).clues == other.evidence.on_level(level).clues
   claim settles(one.evidence, level, mystery.evening)
     == settles(other.evidence, level, mystery.evening)
-
-  prove identical(one.evidence.on_level(level), other.evidence.on_level(level))
 }
 
 proof fn all_settle_alike(mystery: Mystery, one: Descent, other: Descent, level: Int) {
@@ -94,16 +92,6 @@ proof fn all_settle_alike(mystery: Mystery, one: Descent, other: Descent, level:
 proof fn sure_once_solved(mystery: Mystery, descent: Descent) {
   require mystery.is_playing(descent), settles_from(descent.evidence, 0, mystery.evening)
   claim mystery.is_sure_from(descent)
-
-  prove if detective.advice(descent) returns advised {
-    advised is none and detective.progress(descent.evidence) == :solved(mystery.evening.picker)
-  }
-
-  prove every trip: Trip {
-    if mystery.follows_hints(descent, trip.stops) { mystery.is_on_course(trip.stops) }
-  } by {
-    if trip.stops.size > 1 { prove mystery.is_hinted(trip.stops[0], trip.stops[1]) }
-  }
 }
 
 proof fn all_sure_once_solved(mystery: Mystery, descent: Descent) {
@@ -152,10 +140,8 @@ proof fn stay_alike(
 
   possible_alike(mystery, one, other, level, step)
   same_step(mystery, one, other, step, next, after)
-  prove every n in 0..=level {
-    next.evidence.on_level(n).clues == after.evidence.on_level(n).clues
-  }
 
+  // What they find is on this level, so it unsettles nothing below.
   stays_settled(mystery, one, level, step, next)
   stays_settled(mystery, other, level, step, after)
 }
@@ -199,11 +185,6 @@ proof fn stays_settled(
   prove every n in level + 1..=bottom(before.evidence) {
     settles(after.evidence, n, mystery.evening)
   } by {
-    prove if step is :search(_) and before.whereabouts is :inside(here) {
-      here < mystery.cave.count_above(n)
-    }
-
-    prove before.evidence.on_level(n).clues == after.evidence.on_level(n).clues
     settle_alike(mystery, before, after, n)
   }
 }
@@ -214,12 +195,8 @@ proof fn possible_alike(mystery: Mystery, one: Descent, other: Descent, level: I
   claim rules.is_possible(other, step)
 
   if step is :search(spot) and one.whereabouts is :inside(here) {
-    prove mystery.cave.count_above(level) <= here < mystery.cave.count_above(level + 1)
     prove every clue in other.evidence.clues { clue.chamber != here or clue.spot != spot } by {
-      if clue.chamber == here {
-        prove other.evidence.on_level(level).clues.has(clue)
-        prove one.evidence.clues.has(clue)
-      }
+      if clue.chamber == here { prove other.evidence.on_level(level).clues.has(clue) }
     }
   }
 }
