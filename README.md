@@ -78,8 +78,8 @@ and the steps only run out when exactly one person fits the evidence, who is the
 proves that the hints' choices are the best ones, and another sensible route can still run out of time.
 
 **Only tested:**
-- That dealing ends without a panic, and that a number keeps giving the same case (about 200 on each
-  tide are pinned).
+- That dealing ends quickly and without a panic, and that a number keeps giving the same case (about
+  200 on each tide are pinned).
 - That the detective notices every toss-up, and that no case is thrown back for one that it would win.
 - The numbers of gatherers and chambers above, that below the top level there's always a dry way
   out, and that the bucket changes hands on nearly every level.

@@ -21,7 +21,7 @@ pub spec fn Mystery.is_on(self, tide: Tide) -> Bool {
     and every n, chamber in @cave.chambers { chamber.level == n / tide.width }
 }
 
-// The player at the hole, and then after each step.
+// The player at the start, and then after each step.
 pub spec data Trip { stops: List<Descent> }
 
 // Says whether following the hints from here leaves just the picker, however the toss-ups go.

@@ -11,3 +11,9 @@ test "$(grep -c "at least it's free" out)" = 2
 
 "$PROGRAM" --case 9223372036854775807 --tide spring < /dev/null > out
 grep -q 'case 9223372036854775807' out
+
+# Of the fresh numbers, these take longest to deal, at about a tenth of a second. The limit is loose
+# for the sake of slow machines, and is there to catch a dealer that plays every route to its end.
+for number in 40346 75745; do
+  timeout 3 "$PROGRAM" --tide spring --case $number < /dev/null > out
+done
