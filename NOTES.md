@@ -10,8 +10,8 @@ None.
    listed first. This is SPEC.md's "some route": one that's chosen from what I know. Other sensible
    routes needn't win.
 3. The wreckage never lies, and nothing gives away more than I've found.
-4. Moving and searching cost time. Thinking is free, and so is a line that isn't understood. Looking
-   at a spot, as in `look wall`, is a search.
+4. Moving and searching cost time. Thinking, the trail and hints cost none, and nor does a line that
+   isn't understood. Looking at a spot, as in `look wall`, is a search.
 5. The tide takes the lowest chamber first. I never stand or search under water: if I linger, I'm
    hauled out. I keep my notes, and may still name the picker.
 6. I win if I name the true picker, and only then.
@@ -21,11 +21,16 @@ None.
    dropped, doubled or swapped with the next either means that direction or costs nothing.
 10. A hint uses only what I know, and never gets me hauled out. It tells me to gamble only when no
     clues still in reach could shorten the list.
+11. Four stars are always within reach: taking the hints' steps without asking for them earns all
+    four, however I settle the toss-ups. A guess never earns more than one.
+12. The trail never tells me more than my clues do. What it calls proved is true, and what it rules
+    out is false.
+13. My jots are only opinions: they change no clue, hint, verdict or star.
 
 ## Other rules
 - A tide and a case number give the same case in every version of the game that keeps rule 2.
   It's also the case that earlier versions gave, unless a toss-up could lose that one.
-- A game starts without a noticeable wait.
+- A game starts, and ends, without a noticeable wait.
 - The rope takes a minute, and leads only to the lowest chamber. There's no climbing out: the picker
   is named from wherever the player is.
 - A chamber with 2 minutes left can still be searched, and one with 0 can be left but not entered. A
@@ -45,6 +50,16 @@ None.
   marks aren't known from that chamber's other clues. It follows the first open person there, in the
   cast's order, as if they were known to have carried the bucket out. With no such level, or once the
   player is hauled out, it says to gamble and gives no step.
+- `trail` takes a level as the map numbers it, so not `03` or `+3`, and `clear` has to be whole, since
+  `c` is Cosmo. Punctuation and words such as "the" are skipped, as in every command. Anything else
+  after `trail` changes nothing, and the player is told the form.
+- A jot is judged by the clues and the opening's rules alone, and not by what the dealer throws back.
+  It's only held against the nearest lower jot that isn't ruled out, even if that one clashes too.
+- The debrief's one more search is on the lowest unproved level, and goes by what was really there,
+  whether or not there was time. It's in the first chamber to flood that has one, and then wall, floor,
+  pool. A spoiled spot never counts. With none, the level "needed at least two more searches".
+- Every `hint` forfeits the third star, even at the hole, once hauled out or once the case is solved.
+  A line that isn't understood, such as `hint me`, doesn't. Par isn't told until the debrief.
 - A name that's cut short has to have one meaning, or the game asks again for free.
 - An empty line is `look`. `exit` and the end of the input are `quit`, which doesn't ask first.
   Winning, losing and quitting all exit with 0.
