@@ -47,6 +47,8 @@ pub fn Cave.dig(tide: Tide, edit rng: Rng) -> Cave {
 
 pub fn Cave.lowest(self) -> Size { @chambers.size - 1 }
 
+pub fn Cave.level_count(self) -> Int { @chambers[@lowest()].level + 1 }
+
 pub fn Cave.last_dry_minute(self, chamber: Int) -> Int {
   @tide.head_start + @tide.pace * (@lowest() - chamber)
 }

@@ -80,6 +80,23 @@ pub fn Evidence.holders_before(self, chamber: Int) -> List<Gatherer> {
   @trace_back(chamber, @cave.chambers.size, @bringer)
 }
 
+// Returns everyone who could have carried the bucket into a level.
+pub fn Evidence.carriers_into(self, level: Int) -> List<Gatherer> {
+  @holders_before(@cave.count_above(level))
+}
+
+// Returns everyone who could have carried the bucket into a level, if `carrier` carried it into a
+// lower one.
+pub fn Evidence.carriers_given(self, level: Int, lower: Int, carrier: Gatherer) -> List<Gatherer> {
+  claim every evening: Evening {
+    if @fits(evening) and evening.holder_before(@cave.count_above(lower)) == carrier {
+      result.has(evening.holder_before(@cave.count_above(level)))
+    }
+  }
+
+  @trace_back(@cave.count_above(level), @cave.count_above(lower), carrier)
+}
+
 // Returns everyone who could have carried the bucket into a level, if `carrier` carried it out.
 pub fn Evidence.sources(self, level: Int, carrier: Gatherer) -> List<Gatherer> {
   claim every evening: Evening {

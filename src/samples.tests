@@ -97,6 +97,28 @@ pub fn castings(party: [Gatherer], chambers: [Int], clues: [Clue]) -> List<List<
   found
 }
 
+// Returns every journey that the bucket could have made, by trying every casting of every level. A
+// journey has who carried it into each level, from the top, and then who came up with it.
+pub fn journeys(evidence: Evidence) -> List<List<Gatherer>> {
+  var found: List<List<Gatherer>> = [[evidence.bringer]]
+  for level in reverse 0..=evidence.cave.chambers[evidence.cave.lowest()].level {
+    ways = castings(evidence.party, evidence.cave.row(level), evidence.clues)
+    sources = Map.of(
+      evidence.party,
+      who => (
+        who,
+        Set.of(ways.map(casting => {
+          if casting.find(who) is some(at) { casting[at ^ 1] } else { who }
+        })),
+      ),
+    )
+
+    found = found.flat_map(rest => sources[rest[0]].keys().map(who => [who] + rest))
+  }
+
+  found
+}
+
 // Returns what the player should be told of a spot, going by who really fell there.
 pub fn true_note(dealt: Mystery, descent: Descent, chamber: Int, spot: Spot) -> Text {
   if dealt.cave.chambers[chamber].room.spoiled == spot { return "spoiled" }
