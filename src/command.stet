@@ -9,11 +9,12 @@ pub type Command =
   | search(Spot)
   | wait
   | consult(Question)
+  | jot(level: Int, who: Gatherer?)  // With nobody, it rubs the jot out.
   | accuse(Gatherer)
   | give_up
   | quit
 
-// Everything that's free, including a line that makes no sense.
+// Everything that changes nothing, including a line that makes no sense.
 pub type Question =
   | look
   | chart
@@ -21,11 +22,12 @@ pub type Question =
   | cast
   | ask(Gatherer)
   | think(Gatherer)
+  | trail
   | hint
   | help
   | unclear(Muddle)
 
-pub type Muddle = which_way | which_spot | which_person | which_picker | unknown
+pub type Muddle = which_way | which_spot | which_person | which_picker | which_jot | unknown
 
 const filler: List<Text> = ["the", "to", "at", "about", "in", "please"]
 
@@ -45,6 +47,8 @@ pub fn parse(line: Str, evidence: Evidence) -> Command {
     "look" | "l" => if noun.is_empty() or noun == "around" { :consult(:look) } else { search(noun) }
     "ask" | "talk" => about_someone(noun, evidence, who => :ask(who))
     "think" | "t" => about_someone(noun, evidence, who => :think(who))
+    "trail" if noun.is_empty() => :consult(:trail)
+    "trail" => jot(words[1..], evidence) else :consult(:unclear(:which_jot))
     "name" | "accuse" => accusation(noun, evidence)
     "give" if noun == "up" => :give_up
     else => {
@@ -103,6 +107,13 @@ fn about_someone(noun: Str, evidence: Evidence, question: fn(Gatherer) -> Questi
   at = only_match(noun, evidence.party.map(who => who.name))
     else return :consult(:unclear(:which_person))
   :consult(question(evidence.party[at]))
+}
+
+fn jot(words: [Str], evidence: Evidence) -> Command? {
+  [number, name] = words else return none
+  level = try List.filled_by(evidence.cave.level_count(), n => "{n + 1}").find(number)
+  if name == "clear" { return :jot(level, none) }
+  :jot(level, evidence.party[try only_match(name, evidence.party.map(who => who.name))])
 }
 
 // There's only one accusation, so it takes the whole name.

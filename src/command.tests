@@ -41,6 +41,34 @@ test "asking and thinking" {
   expect typed(each("think", "think gus")) == :consult(:unclear(:which_person))
 }
 
+test "a jot takes a level of this cave, and then one of the party or clear" {
+  expect typed(each("trail", "Trail?")) == :consult(:trail)
+  expect typed(each("trail 2 edgar", "trail 2 e", "TRAIL 2, Edg.")) == :jot(1, :edgar)
+  expect typed("trail 1 c") == :jot(0, :cosmo) and typed("trail 1 clear") == :jot(0, none)
+}
+
+test "anything else after trail asks for the form" {
+  rest = each(
+    "0 edgar",
+    "3 edgar",
+    "-1 edgar",
+    "+1 edgar",
+    "01 edgar",
+    "99999999999999999999 edgar",
+    "one edgar",
+    "1",
+    "edgar",
+    "clear",
+    "edgar 1",
+    "1 gus",
+    "1 cl",
+    "3 clear",
+    "1 edgar cosmo",
+    "1 clear edgar",
+  )
+  expect typed("trail {rest}") == :consult(:unclear(:which_jot))
+}
+
 test "other words" {
   expect typed(each("", "  ", "look", "look around", "l")) == :consult(:look)
   expect typed("map") == :consult(:chart) and typed("notes") == :consult(:notes)
@@ -105,7 +133,7 @@ test "a slip of the finger is free, unless it still means the same" {
   words = Room.all.map(room => room.name)
     + Spot.all.map(spot => spot.name)
     + Direction.all.map(way => way.name)
-    + ["wait", "quit", "give up", "look", "map", "notes", "cast", "hint", "help"]
+    + ["wait", "quit", "give up", "look", "map", "notes", "cast", "trail", "hint", "help"]
   for word in words {
     for slip in slips(word) {
       read_as = parse(slip, evidence)

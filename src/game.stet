@@ -4,6 +4,7 @@ import ./cave { Direction }
 import ./command { Command, Muddle, Question }
 import ./descent { Action, Descent }
 import ./evening { Evening }
+import ./evidence { Evidence }
 import ./mystery { Mystery }
 import ./notebook
 import ./replay
@@ -11,12 +12,14 @@ import ./rules
 import ./scene
 import ./story
 import ./thinking
+import ./trail { Jots }
 
 pub type Ending = won | lost | left
 
 pub type Game {
   evening: Evening,
   pub readonly descent: Descent,
+  jots: Jots = Map(),
   pub readonly ending: Ending? = none,
 }
   // What really happened fits the evidence, from the deal and after every command.
@@ -42,6 +45,14 @@ pub fn Game.respond(edit self, command: Command) -> List<Text> {
 
   // Thinking is free.
   claim if command is :consult(_) { identical(self, old self) }
+
+  // Only the player changes a jot, and one at a time.
+  claim if command is :jot(level, who) {
+    @jots.get(level) == who
+      and every other: Int { other == level or @jots.get(other) == (old @jots).get(other) }
+  } else {
+    identical(@jots, old @jots)
+  }
 
   // Each command does what it says and no more.
   claim match action_meant(command, old @descent) {
@@ -71,7 +82,8 @@ pub fn Game.respond(edit self, command: Command) -> List<Text> {
     :go_to(chamber) => @act(:walk(chamber))
     :search(spot) => @act(:search(spot))
     :wait => @act(:wait)
-    :consult(question) => answer(question, @descent)
+    :consult(question) => answer(question, @descent, @jots)
+    :jot(level, who) => @jot(level, who)
     :accuse(who) => @conclude(who)
     :give_up => @conclude(none)
     :quit => {
@@ -85,13 +97,17 @@ pub fn Game.respond(edit self, command: Command) -> List<Text> {
 // told the same, whatever really happened in each one's cave, until they ask for the answer.
 pub fn gives_nothing_away(take one: Game, take other: Game, command: Command) -> Bool {
   proved require identical(one.descent, other.descent), one.ending is none, other.ending is none
+  proved require identical(one.jots, other.jots)
   proved require command is not :accuse(_) | :give_up
   claim result
 
   reply = one.respond(command)
   other_reply = other.respond(command)
   one.descent.evidence.clues != other.descent.evidence.clues
-    or (reply == other_reply and one.descent == other.descent and one.ending == other.ending)
+    or (reply == other_reply
+      and one.descent == other.descent
+      and one.ending == other.ending
+      and one.jots == other.jots)
 }
 
 spec fn action_meant(command: Command, descent: Descent) -> Action? {
@@ -103,7 +119,7 @@ spec fn action_meant(command: Command, descent: Descent) -> Action? {
     :go_to(chamber) => :walk(chamber)
     :search(spot) => :search(spot)
     :wait => :wait
-    :consult(_) | :accuse(_) | :give_up | :quit => none
+    :consult(_) | :jot(_, _) | :accuse(_) | :give_up | :quit => none
   }
 }
 
@@ -128,6 +144,11 @@ fn Game.act(edit self, action: Action) -> List<Text> {
   scene.report(@descent, outcome, since)
 }
 
+fn Game.jot(edit self, level: Int, who: Gatherer?) -> List<Text> {
+  if who is some(carrier) { @jots[level] = carrier } else { _ = @jots.swap_remove(level) }
+  trail.show(@jots, @descent.evidence)
+}
+
 fn Game.conclude(edit self, named: Gatherer?) -> List<Text> {
   @ending = if named == @evening.picker { :won } else { :lost }
   [story.verdict(named, @evening.picker)]
@@ -136,7 +157,7 @@ fn Game.conclude(edit self, named: Gatherer?) -> List<Text> {
 }
 
 // This isn't given the evening, so no answer can say more than the player has found.
-fn answer(question: Question, descent: Descent) -> List<Text> {
+fn answer(question: Question, descent: Descent, jots: Jots) -> List<Text> {
   evidence = descent.evidence
   match question {
     :look => scene.look(descent)
@@ -145,19 +166,22 @@ fn answer(question: Question, descent: Descent) -> List<Text> {
     :cast => [notebook.cast_list(evidence.party)]
     :ask(who) => [story.boast(who)]
     :think(who) => thinking.think_about(who, evidence)
+    :trail => trail.show(jots, evidence)
     :hint => thinking.hint(descent)
     :help => story.help(evidence)
-    :unclear(muddle) => [clarification(muddle, evidence.party)]
+    :unclear(muddle) => [clarification(muddle, evidence)]
   }
 }
 
-fn clarification(muddle: Muddle, party: [Gatherer]) -> Text {
-  names = thinking.any_of(party)
+fn clarification(muddle: Muddle, evidence: Evidence) -> Text {
+  names = thinking.any_of(evidence.party)
+  levels = evidence.cave.level_count()
   match muddle {
     :which_way => "Go where? Say UP, DOWN, LEFT or RIGHT, or GO and the name of a chamber."
     :which_spot => "One spot at a time: SEARCH WALL, SEARCH FLOOR or SEARCH POOL."
     :which_person => "Whom do you have in mind? Add a name, or its first letter: {names}."
     :which_picker => "You get one try, so give one whole name: {names}."
+    :which_jot => "Say TRAIL alone, or with a level from 1 to {levels} and then a name or CLEAR."
     :unknown => "That gets you nowhere, but at least it's free. HELP lists the commands."
   }
 }

@@ -2,7 +2,7 @@ import ./cave { Tide }
 import ./command
 import ./evening { Collision }
 import ./prose
-import ./samples { no_clues, small_cave, small_evening }
+import ./samples { cells, no_clues, small_cave, small_evening }
 
 fn small_game() -> Game {
   Game(Mystery { cave: small_cave(), party: no_clues().party, evening: small_evening() })
@@ -193,6 +193,62 @@ test "questions change nothing" (question: Question) {
   expect game == before
 }
 
+// Returns the rows of the trail that's shown after these lines.
+fn Game.trail_after(edit self, lines: Str) -> List<List<Text>> {
+  var reply = List<Text>()
+  for line in lines.split(',') { reply = @respond(command.parse(line, @descent.evidence)) }
+  cells(reply[1])[1..]
+}
+
+test "a jot replaces the last on its level, can be rubbed out, and is free anywhere" {
+  var game = small_game()
+  _ = game.enter(each("look", "down", "down" + ", wait".repeat(11)))
+  before = copy game
+  expect game.trail_after("trail") == [["2", "-"], ["1", "-"]]
+  expect game.trail_after("trail 1 hester, trail 1 b") == [["2", "-"], ["1", "Barnaby", "possible"]]
+  expect game.enter("trail 1 gus")
+    == "Say TRAIL alone, or with a level from 1 to 2 and then a name or CLEAR."
+  expect game.trail_after("trail 2 clear") == [["2", "-"], ["1", "Barnaby", "possible"]]
+  expect game.descent == before.descent
+  expect game.trail_after("trail 1 clear") == [["2", "-"], ["1", "-"]]
+  expect game == before
+}
+
+test "a jot is judged afresh as clues come in" {
+  var game = Game(mystery.deal(:neap, 3))
+  expect game.trail_after("down, search floor, trail 3 edgar")[0] == ["3", "Edgar", "possible"]
+  _ = game.enter("go theatre, search wall, search floor")
+  expect game.respond(:consult(:trail))[1].lines() == [
+    "  LEVEL  CARRIED IN BY  YOUR CLUES SAY",
+    "  3      Edgar          proved",
+    "  2      -",
+    "  1      -",
+  ]
+}
+
+const astray_in_case_71 = [
+  "down, search wall, search floor, search pool, go boudoir, search wall, search floor",
+  "go bakery, search wall, search pool, go theatre, search wall, search floor, go alley",
+  "search wall, go sauna, search floor, go alley, search floor, go gullet, search wall",
+  "go chapel, search wall, search floor, go organ, search pool, go scullery, search floor",
+  "go laundry, search wall, search pool, go scullery, search pool",
+].join(", ")
+
+test "a clash looks past a jot that's missing or ruled out, but not one that clashes" {
+  var game = Game(mystery.deal(:ordinary, 71))
+  _ = game.enter(astray_in_case_71)
+  for (line, standings) in [
+    ("trail 4 edgar", "proved; -; -; -"),
+    ("trail 1 edgar", "proved; -; -; possible"),
+    ("trail 3 edgar", "proved; possible; -; clashes with level 3"),
+    ("trail 2 fenna", "proved; possible; ruled out; clashes with level 3"),
+    ("trail 2 cosmo", "proved; possible; clashes with level 3; possible"),
+    ("trail 3 ivo", "proved; possible; possible; possible"),
+  ] {
+    expect game.trail_after(line).map(row => row[row.size - 1]).join("; ") == standings
+  }
+}
+
 test "doing as the hints say wins, and stays dry" {
   set_time_limit(120s)
   var game = Game(mystery.deal(each(Tide.all), each(1..=15)))
@@ -218,11 +274,18 @@ type Word =
   | map
   | notes
   | cast
+  | trail
   | hint
   | help
 
 type Position = Int where 0 <= it < 15
-type Keystrokes = say(Word) | go_to(Position) | think(Position) | ask(Position)
+
+type Keystrokes =
+  | say(Word)
+  | go_to(Position)
+  | think(Position)
+  | ask(Position)
+  | jot(Position, Position)
 
 fn Keystrokes.line(self, dealt: Mystery) -> Text {
   match self {
@@ -230,6 +293,7 @@ fn Keystrokes.line(self, dealt: Mystery) -> Text {
     :go_to(n) => "go {dealt.cave.chambers[n % dealt.cave.chambers.size].room.name}"
     :think(n) => "think {dealt.party[n % dealt.party.size].name}"
     :ask(n) => "ask {dealt.party[n % dealt.party.size].name}"
+    :jot(level, n) => "trail {level % 5 + 1} {dealt.party[n % dealt.party.size].name}"
   }
 }
 

@@ -79,6 +79,6 @@ fn searched_levels(evidence: Evidence) -> List<Size> {
     .reversed()
 }
 
-fn indented_table(rows: [List<Text>]) -> Text {
+pub fn indented_table(rows: [List<Text>]) -> Text {
   unicode.format_table(rows, []).lines().map(line => "  {line}").join("\n")
 }

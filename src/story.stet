@@ -53,7 +53,10 @@ pub fn help(evidence: Evidence) -> List<Text> {
       "  cast                    everyone's quirks",
       "  ask PERSON              hear why the bucket is obviously theirs",
       "  think PERSON            see which chambers their marks fit",
-      "  hint                    the trail so far, and a good next step",
+      "  trail                   your jots, and what your clues say of each",
+      "  trail LEVEL PERSON      jot who carried the bucket into that level",
+      "  trail LEVEL clear       rub that jot out",
+      "  hint                    how far the bucket is traced, and a next step",
     ].join("\n"),
     "These end the game:",
     [
@@ -61,6 +64,10 @@ pub fn help(evidence: Evidence) -> List<Text> {
       "  give up                 see what happened",
       "  quit                    leave it a mystery",
     ].join("\n"),
+    """
+      Your jots are only opinions. The trail calls each one ruled out, proved or possible, going by
+      all your clues, or says that it clashes with the nearest lower jot that isn't ruled out.
+      """,
   ]
 }
 

@@ -3,6 +3,7 @@
 import ./cast { Gatherer }
 import ./evening { Evening }
 import ./evidence { Evidence }
+import ./notebook
 
 // Who the player thinks carried the bucket in, by level.
 pub type Jots = Map<Int, Gatherer>
@@ -43,4 +44,26 @@ fn nearest_below(level: Int, jots: Jots, evidence: Evidence) -> (Int, Gatherer)?
   }
 
   none
+}
+
+// Shows a row for each level, lowest first.
+pub fn show(jots: Jots, evidence: Evidence) -> List<Text> {
+  var rows: List<List<Text>> = [["LEVEL", "CARRIED IN BY", "YOUR CLUES SAY"]]
+  for level in reverse 0..evidence.cave.level_count() {
+    rows.push(match jots.get(level) {
+      some(who) => ["{level + 1}", who.title, wording(judge(level, who, jots, evidence))]
+      none => ["{level + 1}", "-"]
+    })
+  }
+
+  ["{evidence.bringer.title} came up with the bucket.", notebook.indented_table(rows)]
+}
+
+fn wording(standing: Standing) -> Text {
+  match standing {
+    :ruled_out => "ruled out"
+    :proved => "proved"
+    :clashes(level) => "clashes with level {level + 1}"
+    :possible => "possible"
+  }
 }
