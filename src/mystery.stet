@@ -140,32 +140,43 @@ pub fn Mystery.is_fair(self) -> Bool {
   proved require @briefing().fits(@evening), @runs_downhill()
   claim if result { @is_sure_from(Descent(@briefing())) }
 
-  var won = Set<Position>()
-  start = Descent(@briefing())
-  prove @are_alike(start, start, bottom(start.evidence))
-  @always_wins(start, edit won)
+  @par() is not none
 }
 
-// There can be millions of routes, but they keep meeting, so `won` has the positions that are done.
-fn Mystery.always_wins(self, descent: Descent, edit won: Set<Position>) -> Bool {
+// Returns the most minutes that following the hints from the start can take to leave just the
+// picker, over every way of settling the toss-ups. Returns none if one of those ways loses.
+pub fn Mystery.par(self) -> Size? {
+  proved require @briefing().fits(@evening), @runs_downhill()
+  claim if result is not none { @is_sure_from(Descent(@briefing())) }
+
+  var won = Map<Position, Size>()
+  start = Descent(@briefing())
+  prove @are_alike(start, start, bottom(start.evidence))
+  @latest_win(start, edit won)
+}
+
+// There can be millions of routes, but they keep meeting, so `won` has the answer for each position
+// that's done.
+fn Mystery.latest_win(self, descent: Descent, edit won: Map<Position, Size>) -> Size? {
   proved require @is_playing(descent), @are_sure(won)
   claim @are_sure(won)
-  claim if result { @is_sure_for_all_like(descent) }
+  claim if result is not none { @is_sure_for_all_like(descent) }
 
   :tracing(level, holder) = detective.progress(descent.evidence) else {
     proof all_sure_once_solved(self, descent)
-    return true
+    return descent.minute
   }
 
   position = Position(descent, level)
   prove @is_at(descent, position) and position.clues_by_level.size == level + 1
-  if won.has(position) {
+  if won.get(position) is some(minute) {
     proof all_sure_at(self, descent, position)
-    return true
+    return minute
   }
 
   // A level that's past settling leaves two suspects or more, whatever is found above it.
-  advised = detective.follow(descent, level, holder) else return false
+  advised = try detective.follow(descent, level, holder)
+  var latest = descent.minute
   for done, step in advised.steps {
     // Each step so far wins for every player who is in this position, and not just for this one.
     invariant every i in 0..done { @is_sure_step(position, advised.steps[i]) }
@@ -175,13 +186,13 @@ fn Mystery.always_wins(self, descent: Descent, edit won: Set<Position>) -> Bool 
       panic("the detective only takes steps that there's time for")
     }
 
-    if not @always_wins(next, edit won) { return false }
+    latest = max(latest, try @latest_win(next, edit won))
     proof step_is_sure(self, descent, position, step, next)
   }
 
   proof position_is_sure(self, descent, position, holder, advised)
-  won.add(position)
-  true
+  won[position] = latest
+  latest
 }
 
 // All that the rest of a trip depends on. It leaves out the clues of the levels that are settled,

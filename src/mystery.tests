@@ -203,6 +203,43 @@ test "however the toss-ups are settled, the hints leave just the picker" {
   }
 }
 
+test "par is the ticket's in each of its cases" {
+  (tide, number, par) = each(
+    (Tide.neap, 1, 25),
+    (Tide.neap, 2, 24),
+    (Tide.neap, 3, 24),
+    (Tide.ordinary, 42, 50),
+    (Tide.ordinary, 71, 55),
+    (Tide.spring, 5, 48),
+  )
+  expect deal(tide, number).par() == par
+}
+
+// Plays every route to its end, with no shortcut where two meet, and returns when each is left with
+// one suspect.
+fn Mystery.finishing_times(self, descent: Descent) -> List<Size> {
+  if descent.evidence.suspects().size == 1 { return [descent.minute] }
+  toss_up(descent).flat_map(step => {
+    var next = copy descent
+    _ = next.act(step, @evening)
+    @finishing_times(next)
+  })
+}
+
+test "par is the time of the slowest way to settle the toss-ups" {
+  set_time_limit(120s)
+  (tide, count) = each((Tide.neap, 40), (Tide.ordinary, 8), (Tide.spring, 3))
+  var spreads = List<Bool>()
+  for number in 1..=count {
+    mystery = deal(tide, number)
+    times = mystery.finishing_times(Descent(mystery.briefing()))
+    expect mystery.par() == times.max()
+    spreads.push(times.min() != times.max())
+  }
+
+  expect spreads.has(true)
+}
+
 test "off that route too, the suspects are those who fit, and one is named once they're alone" {
   set_time_limit(120s)
   number = each(1..=5)

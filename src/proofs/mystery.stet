@@ -58,8 +58,8 @@ spec fn Mystery.is_sure_at(self, position: Position) -> Bool {
   }
 }
 
-spec fn Mystery.are_sure(self, won: Set<Position>) -> Bool {
-  every position in won { @is_sure_at(position) }
+spec fn Mystery.are_sure(self, won: Map<Position, Size>) -> Bool {
+  every position, _ in won { @is_sure_at(position) }
 }
 
 spec fn Mystery.is_sure_step(self, position: Position, step: Action) -> Bool {
