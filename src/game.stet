@@ -2,6 +2,7 @@
 import ./cast { Gatherer }
 import ./cave { Direction }
 import ./command { Command, Muddle, Question }
+import ./debrief
 import ./descent { Action, Descent }
 import ./evening { Evening }
 import ./evidence { Evidence }
@@ -154,6 +155,7 @@ fn Game.conclude(edit self, named: Gatherer?) -> List<Text> {
   [story.verdict(named, @evening.picker)]
     + replay.tell(@descent.evidence.cave, @evening)
     + [story.epilogue(@evening.picker, @ending == :won)]
+    + debrief.tell(@descent.evidence, @jots, @evening)
 }
 
 // This isn't given the evening, so no answer can say more than the player has found.

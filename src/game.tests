@@ -33,11 +33,12 @@ test "in a dealt case, the verdict and the replay both name the true picker" {
     var game = Game(dealt)
     reply = game.respond(command.parse("name {who.title}", game.descent.evidence))
     verdict = reply[0].replace("\n", " ")
-    epilogue = reply[reply.size - 1]
+    debrief_at = reply.find("HOW YOU DID") else panic("naming someone brings the debrief")
+    epilogue = reply[debrief_at - 1]
     judgement = if who == picker { "RIGHT" } else { "WRONG" }
     expect verdict.starts_with("\"{who.title},\" you say, and you are {judgement}.")
     expect verdict.contains("{picker.title}'s name sewn into it") == (who != picker)
-    expect reply[1..reply.size - 1] == replay.tell(dealt.cave, dealt.evening)
+    expect reply[1..debrief_at - 1] == replay.tell(dealt.cave, dealt.evening)
     expect epilogue.starts_with(picker.title)
     expect epilogue.contains("CASE SOLVED") == (who == picker)
   }
@@ -47,6 +48,12 @@ test "giving up tells the answer, and quitting doesn't" {
   var game = small_game(), other = small_game()
   expect game.enter("give up").contains("it was Agatha") and game.ending == :lost
   expect not other.enter("quit").contains("Agatha") and other.ending == :left
+}
+
+test "the debrief follows a name or giving up, and not quitting" {
+  var game = small_game()
+  line = each("name agatha", "name cosmo", "give up", "quit")
+  expect game.enter(line).contains("HOW YOU DID") == (line != "quit")
 }
 
 test "the briefing says who came up with the bucket, and who went down" {
