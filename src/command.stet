@@ -9,6 +9,7 @@ pub type Command =
   | search(Spot)
   | wait
   | consult(Question)
+  | hint
   | jot(level: Int, who: Gatherer?)  // With nobody, it rubs the jot out.
   | accuse(Gatherer)
   | give_up
@@ -23,7 +24,6 @@ pub type Question =
   | ask(Gatherer)
   | think(Gatherer)
   | trail
-  | hint
   | help
   | unclear(Muddle)
 
@@ -66,7 +66,7 @@ fn single_word(word: Str, evidence: Evidence) -> Command? {
     "map" | "m" | "chart" => :consult(:chart)
     "notes" | "n" | "notebook" | "clues" => :consult(:notes)
     "cast" | "who" | "c" => :consult(:cast)
-    "hint" => :consult(:hint)
+    "hint" => :hint
     "help" | "h" => :consult(:help)
     "quit" | "exit" => :quit
     else => {

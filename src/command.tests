@@ -110,7 +110,7 @@ test "whatever the game calls a chamber, a spot or a person can be typed" {
     ("wait", Command.wait),
     ("cast", :consult(:cast)),
     ("help", :consult(:help)),
-    ("hint", :consult(:hint)),
+    ("hint", :hint),
   ] {
     expect parse(line, evidence) == meant
   }

@@ -21,6 +21,7 @@ pub type Game {
   evening: Evening,
   pub readonly descent: Descent,
   jots: Jots = Map(),
+  hints: Size = 0,  // how many the player has asked for
   pub readonly ending: Ending? = none,
 }
   // What really happened fits the evidence, from the deal and after every command.
@@ -46,6 +47,9 @@ pub fn Game.respond(edit self, command: Command) -> List<Text> {
 
   // Thinking is free.
   claim if command is :consult(_) { identical(self, old self) }
+
+  // Every hint counts, and nothing else does.
+  claim @hints == old @hints + if command is :hint { 1 } else { 0 }
 
   // Only the player changes a jot, and one at a time.
   claim if command is :jot(level, who) {
@@ -84,6 +88,10 @@ pub fn Game.respond(edit self, command: Command) -> List<Text> {
     :search(spot) => @act(:search(spot))
     :wait => @act(:wait)
     :consult(question) => answer(question, @descent, @jots)
+    :hint => {
+      @hints += 1
+      thinking.hint(@descent)
+    }
     :jot(level, who) => @jot(level, who)
     :accuse(who) => @conclude(who)
     :give_up => @conclude(none)
@@ -120,7 +128,7 @@ spec fn action_meant(command: Command, descent: Descent) -> Action? {
     :go_to(chamber) => :walk(chamber)
     :search(spot) => :search(spot)
     :wait => :wait
-    :consult(_) | :jot(_, _) | :accuse(_) | :give_up | :quit => none
+    :consult(_) | :hint | :jot(_, _) | :accuse(_) | :give_up | :quit => none
   }
 }
 
@@ -169,7 +177,6 @@ fn answer(question: Question, descent: Descent, jots: Jots) -> List<Text> {
     :ask(who) => [story.boast(who)]
     :think(who) => thinking.think_about(who, evidence)
     :trail => trail.show(jots, evidence)
-    :hint => thinking.hint(descent)
     :help => story.help(evidence)
     :unclear(muddle) => [clarification(muddle, evidence)]
   }

@@ -127,6 +127,8 @@ test "a verb that the help calls free only takes time in a form that it lists as
           and second.split('|').has(noun)
       })
 
+      // A hint is counted, which takes no time.
+      if verb == "hint" and noun.is_empty() { player.hints -= 1 }
       expect (player != game) == is_listed_as_slow
     }
   }
@@ -198,6 +200,15 @@ test "questions change nothing" (question: Question) {
   before = copy game
   expect not game.respond(:consult(question)).is_empty()
   expect game == before
+}
+
+test "every hint is counted, wherever it's asked, and changes nothing else" {
+  var game = small_game()
+  _ = game.enter(each("look", "down, search wall", "down" + ", wait".repeat(11)))
+  before = copy game
+  expect game.respond(:hint) == thinking.hint(before.descent)
+  _ = game.enter("hint, think edgar, trail, hint me, hnit")
+  expect game == Game { ..before, hints: 2 }
 }
 
 // Returns the rows of the trail that's shown after these lines.
