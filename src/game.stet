@@ -4,13 +4,13 @@ import ./cave { Direction }
 import ./command { Command, Muddle, Question }
 import ./debrief
 import ./descent { Action, Descent }
-import ./evening { Evening }
 import ./evidence { Evidence }
 import ./mystery { Mystery }
 import ./notebook
 import ./replay
 import ./rules
 import ./scene
+import ./score { Score }
 import ./story
 import ./thinking
 import ./trail { Jots }
@@ -18,26 +18,26 @@ import ./trail { Jots }
 pub type Ending = won | lost | left
 
 pub type Game {
-  evening: Evening,
+  mystery: Mystery,
   pub readonly descent: Descent,
   jots: Jots = Map(),
   hints: Size = 0,  // how many the player has asked for
   pub readonly ending: Ending? = none,
 }
   // What really happened fits the evidence, from the deal and after every command.
-  claim @descent.evidence.fits(@evening)
+  claim @descent.evidence.fits(@mystery.evening)
 
 pub fn Game.new(mystery: Mystery) -> Game {
   proved require mystery.briefing().fits(mystery.evening)
 
   // The game is the case that was dealt, and starts where its fair trip does: at the hole, with the
   // whole tide to come and nothing found.
-  claim result.evening == mystery.evening and result.ending is none
+  claim identical(result.mystery, mystery) and result.ending is none
   claim result.descent.whereabouts is :at_the_hole and result.descent.evidence.clues.is_empty()
   claim result.descent.evidence.cave == mystery.cave
   claim result.descent.evidence.party == mystery.party
 
-  Game { evening: mystery.evening, descent: Descent(mystery.briefing()) }
+  Game { mystery, descent: Descent(mystery.briefing()) }
 }
 
 // Returns the paragraphs of the reply.
@@ -61,7 +61,7 @@ pub fn Game.respond(edit self, command: Command) -> List<Text> {
 
   // Each command does what it says and no more.
   claim match action_meant(command, old @descent) {
-    some(action) => rules.is_step(old @descent, action, @descent, @evening)
+    some(action) => rules.is_step(old @descent, action, @descent, @mystery.evening)
     none => identical(@descent, old @descent)
   }
 
@@ -72,8 +72,8 @@ pub fn Game.respond(edit self, command: Command) -> List<Text> {
   }
 
   // The player wins by naming the picker, and in no other way.
-  claim (@ending == :won) == (command == :accuse(@evening.picker))
-  claim @evening == old @evening
+  claim (@ending == :won) == (command == :accuse(@mystery.evening.picker))
+  claim identical(@mystery, old @mystery)
 
   // Only a name, giving up or quitting ends the game. Being hauled out doesn't.
   claim match command {
@@ -149,7 +149,7 @@ fn Game.go(edit self, direction: Direction) -> List<Text> {
 
 fn Game.act(edit self, action: Action) -> List<Text> {
   since = @descent.minute
-  outcome = @descent.act(action, @evening)
+  outcome = @descent.act(action, @mystery.evening)
   scene.report(@descent, outcome, since)
 }
 
@@ -159,11 +159,17 @@ fn Game.jot(edit self, level: Int, who: Gatherer?) -> List<Text> {
 }
 
 fn Game.conclude(edit self, named: Gatherer?) -> List<Text> {
-  @ending = if named == @evening.picker { :won } else { :lost }
-  [story.verdict(named, @evening.picker)]
-    + replay.tell(@descent.evidence.cave, @evening)
-    + [story.epilogue(@evening.picker, @ending == :won)]
-    + debrief.tell(@descent.evidence, @jots, @evening)
+  @ending = if named == @mystery.evening.picker { :won } else { :lost }
+  [story.verdict(named, @mystery.evening.picker)]
+    + replay.tell(@descent.evidence.cave, @mystery.evening)
+    + [story.epilogue(@mystery.evening.picker, @ending == :won)]
+    + debrief.tell(@descent.evidence, @jots, @mystery.evening)
+    + @score().tell()
+}
+
+fn Game.score(self) -> Score {
+  par = @mystery.par() else panic("only fair cases are dealt")
+  Score(@ending == :won, @descent, @hints, par)
 }
 
 // This isn't given the evening, so no answer can say more than the player has found.

@@ -1,8 +1,10 @@
+import random
 import ./cave { Tide }
 import ./command
 import ./evening { Collision }
 import ./prose
-import ./samples { cells, no_clues, small_cave, small_evening }
+import ./samples { cells, no_clues, small_cave, small_evening, wanderings }
+import ./detective
 
 fn small_game() -> Game {
   Game(Mystery { cave: small_cave(), party: no_clues().party, evening: small_evening() })
@@ -279,6 +281,47 @@ test "doing as the hints say wins, and stays dry" {
   expect game.ending == :won and game.descent.whereabouts is :inside(_)
 }
 
+test "the hints' steps earn four stars if they aren't asked for, however the toss-ups go" {
+  set_time_limit(120s)
+  number = each(1..=15)
+  var game = Game(mystery.deal(each(Tide.all), number)), rng = random.new(number)
+  while detective.advice(game.descent) is some(advised) {
+    _ = game.respond(match advised.steps[rng.below(advised.steps.size)] {
+      :climb_down => :go(:down)
+      :walk(chamber) => :go_to(chamber)
+      :search(spot) => :search(spot)
+      :wait => :wait
+    })
+  }
+
+  naming = "name {game.mystery.evening.picker.name}"
+  var hinted = copy game, quitter = copy game
+  expect game.enter("think a, trail, trail 1 a, {naming}").contains("4 stars out of 4")
+  expect hinted.enter("hint, {naming}").contains("3 stars out of 4")
+  expect quitter.enter("give up").contains("0 stars out of 4")
+}
+
+test "naming the picker earns a second star just when nobody else is a suspect" {
+  set_time_limit(120s)
+  (tide, count) = each((Tide.neap, 20), (Tide.ordinary, 3))
+  for number in 1..=count {
+    dealt = mystery.deal(tide, number)
+    for descent in wanderings(dealt, number) {
+      var game = Game { ..Game(dealt), descent }
+      _ = game.respond(:accuse(dealt.evening.picker))
+      is_guess = descent.evidence.suspects().size > 1
+      expect game.score().stars() >= 1 and (game.score().stars() == 1) == is_guess
+    }
+  }
+}
+
+test "the help explains the trail and the stars, and warns that a hint forfeits one" {
+  var game = small_game()
+  help = game.enter("help")
+  expect help.contains("trail LEVEL PERSON") and help.contains("trail LEVEL clear")
+  expect help.contains("There are four stars") and help.contains("it forfeits a star")
+}
+
 type Word =
   | up
   | down
@@ -344,4 +387,18 @@ test "until a search tells them apart, two evenings look the same" (typing: List
     if game.descent.evidence.clues.any(clue => clue.chamber == 0 and clue.spot != :wall) { return }
     expect reply == other_reply
   }
+}
+
+test "jots change no clue, hint, verdict or star" (typing: List<Keystrokes>, named: Position) {
+  var jotter = small_game(), other = small_game()
+  _ = jotter.enter("trail 2 hester, trail 1 agatha")
+  for line in ["down"] + typing.map(keys => keys.line(other.mystery)) {
+    reply = jotter.enter(line)
+    if not line.starts_with("trail") { expect reply == other.enter(line) }
+  }
+
+  accusation = Command.accuse(no_clues().party[named % 5])
+  (reply, other_reply) = (jotter.respond(accusation), other.respond(accusation))
+  expect reply.filter(paragraph => not paragraph.contains("YOU JOTTED"))
+    == other_reply.filter(paragraph => not paragraph.contains("YOU JOTTED"))
 }

@@ -56,7 +56,7 @@ pub fn help(evidence: Evidence) -> List<Text> {
       "  trail                   your jots, and what your clues say of each",
       "  trail LEVEL PERSON      jot who carried the bucket into that level",
       "  trail LEVEL clear       rub that jot out",
-      "  hint                    how far the bucket is traced, and a next step",
+      "  hint                    a good next step (free, but it forfeits a star)",
     ].join("\n"),
     "These end the game:",
     [
@@ -67,6 +67,12 @@ pub fn help(evidence: Evidence) -> List<Text> {
     """
       Your jots are only opinions. The trail calls each one ruled out, proved or possible, going by
       all your clues, or says that it clashes with the nearest lower jot that isn't ruled out.
+      """,
+    """
+      There are four stars. One is for naming the picker, and one for doing so with proof, when your
+      clues leave nobody else. With proof, you get one more for never asking for a HINT, and one for
+      not being hauled out and keeping within par. Par is the most minutes that the hints' own steps
+      could take, counting the rope. THINK and TRAIL forfeit nothing.
       """,
   ]
 }
