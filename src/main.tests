@@ -65,3 +65,241 @@ test "a bad option is refused" with scenarios {
     expect refused.exit_code == 2 and refused.stdout == ""
   })
 }
+
+// Plays the lines, which are separated by commas or line breaks, and returns what's printed from
+// the debrief to the line about playing again.
+fn debrief_after(options: Str, lines: Str) -> Text {
+  played = run_command(options, input: lines.replace(",", "\n"))
+  expect played.exit_code == 0
+  (_, some(rest)) = played.stdout.cut_text("\n\nHOW YOU DID\n\n") else panic("there's no debrief")
+  rest.trim_suffix("\n\nTo play this case again: {options}\n")
+}
+
+test "a blind guess in case 42 earns one star" with scenarios {
+  with_game(() => {
+    lines = "name edgar"
+    expect debrief_after("--tide ordinary --case 42", lines) == """
+        LEVEL  CARRIED IN BY  SWAPPED IN  YOUR CLUES  YOU JOTTED
+        4      Gus            Organ       allowed 7   -
+        3      Agatha         Scullery    allowed 7   -
+        2      Edgar          Library     allowed 7   -
+        1      Edgar          (kept)      allowed 7   -
+
+      Level 4 needed at least two more searches.
+
+        *  Named the picker
+        -  ...with proof
+        -  ...with proof and no hints (you asked for 0)
+        -  ...with proof and within par (50 minutes: you took 0)
+
+      1 star out of 4. Your rank: Lucky Limpet.
+      """
+  })
+}
+
+test "proof at par, with no hints, earns four stars" with scenarios {
+  with_game(() => {
+    lines = """
+      down, search floor, trail 3 edgar, go theatre, search wall, search floor, think barnaby
+      trail, go alley, search wall, go nursery, search wall, search floor, trail 2 b, go chapel
+      search floor, search pool, search wall, trail 1 cos, name cosmo
+      """
+    expect debrief_after("--tide neap --case 3", lines) == """
+        LEVEL  CARRIED IN BY  SWAPPED IN  YOUR CLUES  YOU JOTTED
+        3      Edgar          Theatre     proved it   Edgar
+        2      Barnaby        Nursery     proved it   Barnaby
+        1      Cosmo          Chapel      proved it   Cosmo
+
+        *  Named the picker
+        *  ...with proof
+        *  ...with proof and no hints (you asked for 0)
+        *  ...with proof and within par (24 minutes: you took 24)
+
+      4 stars out of 4. Your rank: Grand Inspector of Buckets.
+      """
+  })
+}
+
+test "a minute over par loses a star" with scenarios {
+  with_game(() => {
+    lines = """
+      down, search floor, go theatre, search wall, search floor, go alley, search wall, go nursery
+      search wall, search floor, go chapel, search floor, search pool, search wall, wait
+      name cosmo
+      """
+    expect debrief_after("--tide neap --case 3", lines) == """
+        LEVEL  CARRIED IN BY  SWAPPED IN  YOUR CLUES  YOU JOTTED
+        3      Edgar          Theatre     proved it   -
+        2      Barnaby        Nursery     proved it   -
+        1      Cosmo          Chapel      proved it   -
+
+        *  Named the picker
+        *  ...with proof
+        *  ...with proof and no hints (you asked for 0)
+        -  ...with proof and within par (24 minutes: you took 25)
+
+      3 stars out of 4. Your rank: Chief Winkler.
+      """
+  })
+}
+
+test "a hint at the hole and being hauled out each lose a star" with scenarios {
+  with_game(() => {
+    lines = """
+      hint, down, search floor, go parlour, search floor, search wall, go alley, search wall
+      go scullery, search floor, search pool, go gullet, search floor, search wall, go theatre
+      search pool, wait, wait, wait, wait, wait, wait, wait, wait, wait, wait, wait, wait
+      trail 1 edgar, name agatha
+      """
+    expect debrief_after("--tide neap --case 2", lines) == """
+        LEVEL  CARRIED IN BY  SWAPPED IN  YOUR CLUES  YOU JOTTED
+        3      Edgar          Parlour     proved it   -
+        2      Agatha         Scullery    proved it   -
+        1      Agatha         (kept)      proved it   Edgar (wrong)
+
+        *  Named the picker
+        *  ...with proof
+        -  ...with proof and no hints (you asked for 1)
+        -  ...with proof and within par (24 minutes: you were hauled out)
+
+      2 stars out of 4. Your rank: Able Paddler.
+      """
+  })
+}
+
+test "a loss shows the wrong jots, and the search that was missed" with scenarios {
+  with_game(() => {
+    lines = """
+      down, search wall, search floor, search pool, go boudoir, search wall, search floor
+      go bakery, search wall, search pool, go theatre, search wall, search floor, go alley
+      search wall, go sauna, search floor, go alley, search floor, go gullet, search wall
+      go chapel, search wall, search floor, go organ, search pool, go scullery, search floor
+      go laundry, search wall, search pool, go scullery, search pool, trail 4 edgar, trail 1 edgar
+      trail 3 edgar, trail 2 fenna, trail 2 cosmo, trail 3 ivo, name edgar
+      """
+    expect debrief_after("--tide ordinary --case 71", lines) == """
+        LEVEL  CARRIED IN BY  SWAPPED IN  YOUR CLUES  YOU JOTTED
+        4      Edgar          Bakery      proved it   Edgar
+        3      Edgar          (kept)      allowed 2   Ivo (wrong)
+        2      Gus            Chapel      allowed 2   Cosmo (wrong)
+        1      Hester         Scullery    allowed 2   Edgar (wrong)
+
+      One more search would have proved level 3: the pool of the Sauna.
+
+        -  Named the picker
+        -  ...with proof
+        -  ...with proof and no hints (you asked for 0)
+        -  ...with proof and within par (55 minutes: you took 59)
+
+      0 stars out of 4. Your rank: Bait.
+      """
+  })
+}
+
+test "giving up gets a debrief too" with scenarios {
+  with_game(() => {
+    lines = """
+      down, search wall, search floor, go ballroom, search floor, go pantry, search floor
+      search wall, go bakery, search wall, hint, hint, trail 5 ivo, trail 4 gus, give up
+      """
+    expect debrief_after("--tide spring --case 5", lines) == """
+        LEVEL  CARRIED IN BY  SWAPPED IN  YOUR CLUES  YOU JOTTED
+        5      Ivo            Cloakroom   proved it   Ivo
+        4      Edgar          Pantry      proved it   Gus (wrong)
+        3      Gus            Bakery      allowed 7   -
+        2      Agatha         Armoury     allowed 8   -
+        1      Agatha         (kept)      allowed 8   -
+
+      One more search would have proved level 3: the pool of the Bakery.
+
+        -  Named the picker
+        -  ...with proof
+        -  ...with proof and no hints (you asked for 2)
+        -  ...with proof and within par (48 minutes: you took 16)
+
+      0 stars out of 4. Your rank: Bait.
+      """
+  })
+}
+
+test "the wrong name earns nothing, even with proof" with scenarios {
+  with_game(() => {
+    lines = """
+      down, search floor, go parlour, search floor, search wall, go alley, search wall
+      go scullery, search floor, search pool, go gullet, search floor, search wall, go theatre
+      search pool, trail 1 agatha, name cosmo
+      """
+    expect debrief_after("--tide neap --case 2", lines) == """
+        LEVEL  CARRIED IN BY  SWAPPED IN  YOUR CLUES  YOU JOTTED
+        3      Edgar          Parlour     proved it   -
+        2      Agatha         Scullery    proved it   -
+        1      Agatha         (kept)      proved it   Agatha
+
+        -  Named the picker
+        -  ...with proof
+        -  ...with proof and no hints (you asked for 0)
+        -  ...with proof and within par (24 minutes: you took 24)
+
+      0 stars out of 4. Your rank: Bait.
+      """
+  })
+}
+
+test "a hint counts after being hauled out" with scenarios {
+  with_game(() => {
+    lines = """
+      down, wait, wait, wait, wait, wait, wait, wait, wait, wait, look wall, hint, name dorrit
+      """
+    expect debrief_after("--tide neap --case 1", lines) == """
+        LEVEL  CARRIED IN BY  SWAPPED IN  YOUR CLUES  YOU JOTTED
+        3      Cosmo          (kept)      allowed 5   -
+        2      Edgar          Armoury     allowed 5   -
+        1      Dorrit         Nursery     allowed 5   -
+
+      Level 3 needed at least two more searches.
+
+        *  Named the picker
+        -  ...with proof
+        -  ...with proof and no hints (you asked for 1)
+        -  ...with proof and within par (25 minutes: you were hauled out)
+
+      1 star out of 4. Your rank: Lucky Limpet.
+      """
+  })
+}
+
+test "the trail can be kept at the hole, and anything else after it is told the form"
+    with scenarios {
+  with_game(() => {
+    form = "Say TRAIL alone, or with a level from 1 to 4 and then a name or CLEAR."
+    turns: List<(Text, Text)> = [
+      ("trail", trail_with("-")),
+      ("trail 3 gus", trail_with("Gus            possible")),
+      ("trail 3 i", trail_with("Ivo            possible")),
+      ("trail 5 gus", form),
+      ("trail 0 gus", form),
+      ("trail 3", form),
+      ("trail gus", form),
+      ("trail 3 fenna", form),
+      ("trail", trail_with("Ivo            possible")),
+      ("trail 3 clear", trail_with("-")),
+      ("trail 3 clear", trail_with("-")),
+    ]
+    played = run_command("--case 42", input: turns.map(turn => turn.0).join("\n"))
+    replies = played.stdout.split_text("\n\n[At the hole. The clock starts when you go DOWN.]\n\n")
+      .map(reply => "{reply}")
+    expect replies[1..replies.size - 1] == turns.map(turn => turn.1)
+  })
+}
+
+fn trail_with(level_3: Str) -> Text {
+  """
+    Cosmo came up with the bucket.
+
+      LEVEL  CARRIED IN BY  YOUR CLUES SAY
+      4      -
+      3      {level_3}
+      2      -
+      1      -
+    """
+}

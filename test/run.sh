@@ -14,6 +14,9 @@ grep -q 'case 9223372036854775807' out
 
 # Of the fresh numbers, these take longest to deal, at about a tenth of a second. The limit is loose
 # for the sake of slow machines, and is there to catch a dealer that plays every route to its end.
+# Par plays the routes again at the end.
 for number in 40346 75745; do
   timeout 3 "$PROGRAM" --tide spring --case $number < /dev/null > out
+  echo 'give up' | timeout 3 "$PROGRAM" --tide spring --case $number > out
+  grep -q '0 stars out of 4' out
 done
