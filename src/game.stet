@@ -4,8 +4,10 @@ import ./cave { Direction }
 import ./command { Command, Muddle, Question }
 import ./debrief
 import ./descent { Action, Descent }
+import ./detective
+import ./evening { Evening }
 import ./evidence { Evidence }
-import ./mystery { Mystery }
+import ./mystery { Mystery, Trip }
 import ./notebook
 import ./replay
 import ./rules
@@ -26,9 +28,10 @@ pub type Game {
 }
   // What really happened fits the evidence, from the deal and after every command.
   claim @descent.evidence.fits(@mystery.evening)
+  claim @mystery.briefing().fits(@mystery.evening) and @mystery.runs_downhill()
 
 pub fn Game.new(mystery: Mystery) -> Game {
-  proved require mystery.briefing().fits(mystery.evening)
+  proved require mystery.briefing().fits(mystery.evening), mystery.runs_downhill()
 
   // The game is the case that was dealt, and starts where its fair trip does: at the hole, with the
   // whole tide to come and nothing found.
@@ -36,6 +39,7 @@ pub fn Game.new(mystery: Mystery) -> Game {
   claim result.descent.whereabouts is :at_the_hole and result.descent.evidence.clues.is_empty()
   claim result.descent.evidence.cave == mystery.cave
   claim result.descent.evidence.party == mystery.party
+  claim result.hints == 0 and result.jots.is_empty()
 
   Game { mystery, descent: Descent(mystery.briefing()) }
 }
@@ -119,6 +123,23 @@ pub fn gives_nothing_away(take one: Game, take other: Game, command: Command) ->
       and one.jots == other.jots)
 }
 
+// Nothing calls this either. Two players who differ only in their jots go on differing only in
+// those, earn the same stars, and are told the same by each reply that doesn't list the jots.
+pub fn jots_are_only_opinions(take one: Game, take other: Game, command: Command) -> Bool {
+  proved require identical(one.mystery, other.mystery), identical(one.descent, other.descent)
+  proved require one.hints == other.hints, one.ending is none, other.ending is none
+  claim result
+
+  reply = one.respond(command)
+  other_reply = other.respond(command)
+  lists_jots = command is :consult(:trail) | :jot(_, _) | :accuse(_) | :give_up
+  (lists_jots or reply == other_reply)
+    and one.descent == other.descent
+    and one.hints == other.hints
+    and one.ending == other.ending
+    and one.score() == other.score()
+}
+
 spec fn action_meant(command: Command, descent: Descent) -> Action? {
   match command {
     :go(direction) => match descent.whereabouts {
@@ -168,7 +189,41 @@ fn Game.conclude(edit self, named: Gatherer?) -> List<Text> {
 }
 
 fn Game.score(self) -> Score {
+  // Only a win earns a star, and a guess never earns more than one.
+  claim (result.stars() > 0) == (@ending == :won)
+  claim every other: Evening {
+    if result.stars() > 1 and @descent.evidence.fits(other) {
+      other.picker == @mystery.evening.picker
+    }
+  }
+
+  // Asking for a hint forfeits a star, and so does being hauled out or over par.
+  claim result.has(:no_hints) == (result.has(:proof) and @hints == 0)
+  claim result.has(:within_par)
+    == (result.has(:proof)
+      and @descent.whereabouts is not :hauled_out
+      and @mystery.par() is some(par)
+      and @descent.minute <= par)
+
+  // Taking the hints' steps to their end without asking earns all four, however the toss-ups go.
+  claim if detective.advice(@descent) returns advised {
+    every trip: Trip {
+      if @mystery.follows_hints(Descent(@mystery.briefing()), trip.stops)
+          and identical(trip.stops[trip.stops.size - 1], @descent)
+          and advised is none
+          and @ending == :won
+          and @hints == 0 {
+        result.stars() == 4
+      }
+    }
+  }
+
   par = @mystery.par() else panic("only fair cases are dealt")
+  spec start = Descent(@mystery.briefing())
+  prove every trip: Trip {
+    if @mystery.follows_hints(start, trip.stops) { @mystery.is_on_course(trip.stops, par) }
+  }
+
   Score(@ending == :won, @descent, @hints, par)
 }
 

@@ -24,11 +24,12 @@ pub spec fn Mystery.is_on(self, tide: Tide) -> Bool {
 // The player at the start, and then after each step.
 pub spec data Trip { stops: List<Descent> }
 
-// Says whether following the hints from here leaves just the picker, however the toss-ups go.
-pub spec fn Mystery.is_sure_from(self, start: Descent) -> Bool {
+// Says whether following the hints from here leaves just the picker by minute `par`, however the
+// toss-ups go.
+pub spec fn Mystery.is_sure_from(self, start: Descent, par: Int) -> Bool {
   opaque
   every trip: Trip {
-    if @follows_hints(start, trip.stops) { @is_on_course(trip.stops) }
+    if @follows_hints(start, trip.stops) { @is_on_course(trip.stops, par) }
   }
 }
 
@@ -45,17 +46,18 @@ pub spec fn Mystery.is_hinted(self, before: Descent, after: Descent) -> Bool {
     and any step in advised.steps { rules.is_step(before, step, after, @evening) }
 }
 
-// Says whether a trip is still dry, and the hints only stop when exactly one person fits the
-// evidence, who is the picker. Each step takes time, so they can't go on forever.
-pub spec fn Mystery.is_on_course(self, stops: [Descent]) -> Bool {
+// Says whether a trip is still dry and within par, and the hints only stop when exactly one person
+// fits the evidence, who is the picker. Each step takes time, so they can't go on forever.
+pub spec fn Mystery.is_on_course(self, stops: [Descent], par: Int) -> Bool {
   end = stops.last() else return false
   end.whereabouts is not :hauled_out
-    and end.minute >= stops[0].minute + stops.size - 1
+    and stops[0].minute + stops.size - 1 <= end.minute <= par
     and end.evidence.fits(@evening)
     and if detective.advice(end) returns advised {
-      advised is not none or every other: Evening {
-        if end.evidence.fits(other) { other.picker == @evening.picker }
-      }
+      advised is not none
+        or (detective.progress(end.evidence) is :solved(_) and every other: Evening {
+          if end.evidence.fits(other) { other.picker == @evening.picker }
+        })
     }
 }
 
@@ -65,7 +67,7 @@ pub fn deal(tide: Tide, number: Int) -> Mystery {
   claim result.is_fair()
 
   // Rules 1 and 2.
-  claim result.is_sure_from(Descent(result.briefing()))
+  claim result.par() is some(par) and result.is_sure_from(Descent(result.briefing()), par)
 
   var rng = random.stream(number, Int(tide))
   loop {
@@ -138,7 +140,9 @@ fn Mystery.is_lively(self) -> Bool {
 // whichever way each toss-up goes.
 pub fn Mystery.is_fair(self) -> Bool {
   proved require @briefing().fits(@evening), @runs_downhill()
-  claim if result { @is_sure_from(Descent(@briefing())) }
+  claim if result {
+    @par() is some(par) and @is_sure_from(Descent(@briefing()), par)
+  }
 
   @par() is not none
 }
@@ -147,7 +151,7 @@ pub fn Mystery.is_fair(self) -> Bool {
 // picker, over every way of settling the toss-ups. Returns none if one of those ways loses.
 pub fn Mystery.par(self) -> Size? {
   proved require @briefing().fits(@evening), @runs_downhill()
-  claim if result is not none { @is_sure_from(Descent(@briefing())) }
+  claim if result is some(par) { @is_sure_from(Descent(@briefing()), par) }
 
   var won = Map<Position, Size>()
   start = Descent(@briefing())
@@ -160,7 +164,7 @@ pub fn Mystery.par(self) -> Size? {
 fn Mystery.latest_win(self, descent: Descent, edit won: Map<Position, Size>) -> Size? {
   proved require @is_playing(descent), @are_sure(won)
   claim @are_sure(won)
-  claim if result is not none { @is_sure_for_all_like(descent) }
+  claim if result is some(par) { @is_sure_for_all_like(descent, par) }
 
   :tracing(level, holder) = detective.progress(descent.evidence) else {
     proof all_sure_once_solved(self, descent)
@@ -170,7 +174,7 @@ fn Mystery.latest_win(self, descent: Descent, edit won: Map<Position, Size>) -> 
   position = Position(descent, level)
   prove @is_at(descent, position) and position.clues_by_level.size == level + 1
   if won.get(position) is some(minute) {
-    proof all_sure_at(self, descent, position)
+    proof all_sure_at(self, descent, position, minute)
     return minute
   }
 
@@ -179,18 +183,20 @@ fn Mystery.latest_win(self, descent: Descent, edit won: Map<Position, Size>) -> 
   var latest = descent.minute
   for done, step in advised.steps {
     // Each step so far wins for every player who is in this position, and not just for this one.
-    invariant every i in 0..done { @is_sure_step(position, advised.steps[i]) }
+    invariant every i in 0..done { @is_sure_step(position, advised.steps[i], latest) }
+    invariant latest >= descent.minute
 
     var next = copy descent
     if next.act(step, @evening) is :refused(_) | :caught_in(_) {
       panic("the detective only takes steps that there's time for")
     }
 
-    latest = max(latest, try @latest_win(next, edit won))
-    proof step_is_sure(self, descent, position, step, next)
+    finish = try @latest_win(next, edit won)
+    proof step_is_sure(self, descent, position, step, next, finish)
+    latest = max(latest, finish)
   }
 
-  proof position_is_sure(self, descent, position, holder, advised)
+  proof position_is_sure(self, descent, position, holder, advised, latest)
   won[position] = latest
   latest
 }

@@ -2,7 +2,7 @@
 // in one position get the same hints, and the same step takes them all to another.
 part of mystery
 
-spec fn Mystery.runs_downhill(self) -> Bool {
+pub spec fn Mystery.runs_downhill(self) -> Bool {
   every lower in 0..@cave.chambers.size {
     every higher in 0..lower { @cave.chambers[higher].level <= @cave.chambers[lower].level }
   }
@@ -43,33 +43,45 @@ spec fn Mystery.is_at(self, descent: Descent, position: Position) -> Bool {
     }
 }
 
-spec fn Mystery.is_sure_for_all_like(self, descent: Descent) -> Bool {
+spec fn Mystery.is_sure_for_all_like(self, descent: Descent, par: Int) -> Bool {
   every other: Descent {
     every level: Int {
-      if @are_alike(descent, other, level) { @is_sure_from(other) }
+      if @are_alike(descent, other, level) { @is_sure_from(other, par) }
     }
   }
 }
 
-spec fn Mystery.is_sure_at(self, position: Position) -> Bool {
+spec fn Mystery.is_sure_at(self, position: Position, par: Int) -> Bool {
   opaque
   every descent: Descent {
-    if @is_at(descent, position) { @is_sure_from(descent) }
+    if @is_at(descent, position) { @is_sure_from(descent, par) }
   }
 }
 
 spec fn Mystery.are_sure(self, won: Map<Position, Size>) -> Bool {
-  every position, _ in won { @is_sure_at(position) }
+  every position, par in won { @is_sure_at(position, par) }
 }
 
-spec fn Mystery.is_sure_step(self, position: Position, step: Action) -> Bool {
+spec fn Mystery.is_sure_step(self, position: Position, step: Action, par: Int) -> Bool {
   opaque
   every before: Descent {
     every after: Descent {
       if @is_at(before, position) and rules.is_step(before, step, after, @evening) {
-        after.minute > before.minute and @is_sure_from(after)
+        after.minute > before.minute and @is_sure_from(after, par)
       }
     }
+  }
+}
+
+// A step that wins by one minute wins by any later one.
+proof fn later_will_do(mystery: Mystery, position: Position, step: Action, par: Int, later: Int) {
+  about mystery.is_sure_step(position, step, par), mystery.is_sure_step(position, step, later)
+  claim if par <= later and mystery.is_sure_step(position, step, par) {
+    mystery.is_sure_step(position, step, later)
+  }
+
+  prove every after: Descent {
+    if par <= later and mystery.is_sure_from(after, par) { mystery.is_sure_from(after, later) }
   }
 }
 
@@ -89,33 +101,37 @@ proof fn all_settle_alike(mystery: Mystery, one: Descent, other: Descent, level:
   }
 }
 
-proof fn sure_once_solved(mystery: Mystery, descent: Descent) {
+proof fn sure_once_solved(mystery: Mystery, descent: Descent, par: Int) {
+  require descent.minute <= par
   require mystery.is_playing(descent), settles_from(descent.evidence, 0, mystery.evening)
-  claim mystery.is_sure_from(descent)
+  claim mystery.is_sure_from(descent, par)
 }
 
 proof fn all_sure_once_solved(mystery: Mystery, descent: Descent) {
+  spec par = descent.minute
+
   require settles_from(descent.evidence, 0, mystery.evening)
-  claim mystery.is_sure_for_all_like(descent)
+
+  claim mystery.is_sure_for_all_like(descent, par)
 
   prove every other: Descent {
     every level: Int {
-      if mystery.are_alike(descent, other, level) { mystery.is_sure_from(other) }
+      if mystery.are_alike(descent, other, level) { mystery.is_sure_from(other, par) }
     }
   } by {
     all_settle_alike(mystery, descent, other, level)
-    sure_once_solved(mystery, other)
+    sure_once_solved(mystery, other, par)
   }
 }
 
-proof fn all_sure_at(mystery: Mystery, descent: Descent, position: Position) {
-  require mystery.is_at(descent, position), mystery.is_sure_at(position)
+proof fn all_sure_at(mystery: Mystery, descent: Descent, position: Position, par: Int) {
+  require mystery.is_at(descent, position), mystery.is_sure_at(position, par)
   require not settles(descent.evidence, position.clues_by_level.size - 1, mystery.evening)
-  claim mystery.is_sure_for_all_like(descent)
+  claim mystery.is_sure_for_all_like(descent, par)
 
   prove every other: Descent {
     every level: Int {
-      if mystery.are_alike(descent, other, level) { mystery.is_sure_from(other) }
+      if mystery.are_alike(descent, other, level) { mystery.is_sure_from(other, par) }
     }
   } by {
     all_settle_alike(mystery, descent, other, level)
@@ -207,16 +223,18 @@ proof fn step_is_sure(
   position: Position,
   step: Action,
   next: Descent,
+  par: Int,
 ) {
   require mystery.is_at(descent, position), mystery.is_playing(next), next.minute > descent.minute
-  require rules.is_step(descent, step, next, mystery.evening), mystery.is_sure_for_all_like(next)
+  require rules.is_step(descent, step, next, mystery.evening),
+    mystery.is_sure_for_all_like(next, par)
   require detective.keeps_to(descent, step, position.clues_by_level.size - 1)
-  claim mystery.is_sure_step(position, step)
+  claim mystery.is_sure_step(position, step, par)
 
   prove every before: Descent {
     every after: Descent {
       if mystery.is_at(before, position) and rules.is_step(before, step, after, mystery.evening) {
-        after.minute > before.minute and mystery.is_sure_from(after)
+        after.minute > before.minute and mystery.is_sure_from(after, par)
       }
     }
   } by {
@@ -230,18 +248,19 @@ proof fn position_is_sure(
   position: Position,
   holder: Gatherer,
   advised: Advice,
+  par: Int,
 ) {
   spec level = position.clues_by_level.size - 1
 
   require mystery.is_at(descent, position), not settles(descent.evidence, level, mystery.evening)
   require holder == mystery.evening.holder_before(mystery.cave.count_above(level + 1))
-  require detective.follow(descent, level, holder) == advised
-  require every step in advised.steps { mystery.is_sure_step(position, step) }
+  require detective.follow(descent, level, holder) == advised, descent.minute <= par
+  require every step in advised.steps { mystery.is_sure_step(position, step, par) }
 
-  claim mystery.is_sure_at(position)
+  claim mystery.is_sure_at(position, par)
 
   prove every other: Descent {
-    if mystery.is_at(other, position) { mystery.is_sure_from(other) }
+    if mystery.is_at(other, position) { mystery.is_sure_from(other, par) }
   } by {
     settle_alike(mystery, descent, other, level)
     prove identical(descent.evidence.on_level(level), other.evidence.on_level(level))
@@ -250,25 +269,31 @@ proof fn position_is_sure(
       detective.progress(other.evidence) == :tracing(level, holder) and told == advised
     }
 
-    sure_by_steps(mystery, other, position, advised)
+    sure_by_steps(mystery, other, position, advised, par)
   }
 }
 
-proof fn sure_by_steps(mystery: Mystery, descent: Descent, position: Position, advised: Advice) {
-  require mystery.is_at(descent, position)
+proof fn sure_by_steps(
+  mystery: Mystery,
+  descent: Descent,
+  position: Position,
+  advised: Advice,
+  par: Int,
+) {
+  require mystery.is_at(descent, position), descent.minute <= par
   require if detective.advice(descent) returns told { told == advised }
-  require every step in advised.steps { mystery.is_sure_step(position, step) }
-  claim mystery.is_sure_from(descent)
+  require every step in advised.steps { mystery.is_sure_step(position, step, par) }
+  claim mystery.is_sure_from(descent, par)
 
   prove every trip: Trip {
-    if mystery.follows_hints(descent, trip.stops) { mystery.is_on_course(trip.stops) }
+    if mystery.follows_hints(descent, trip.stops) { mystery.is_on_course(trip.stops, par) }
   } by {
     if trip.stops.size > 1 {
       spec rest = Trip { stops: trip.stops[1..] }
       prove mystery.is_hinted(descent, trip.stops[1])
-      prove mystery.is_sure_from(trip.stops[1]) and trip.stops[1].minute > descent.minute
+      prove mystery.is_sure_from(trip.stops[1], par) and trip.stops[1].minute > descent.minute
       prove mystery.follows_hints(trip.stops[1], rest.stops)
-      prove mystery.is_on_course(rest.stops)
+      prove mystery.is_on_course(rest.stops, par)
     }
   }
 }
