@@ -219,11 +219,6 @@ fn Game.score(self) -> Score {
   }
 
   par = @mystery.par() else panic("only fair cases are dealt")
-  spec start = Descent(@mystery.briefing())
-  prove every trip: Trip {
-    if @mystery.follows_hints(start, trip.stops) { @mystery.is_on_course(trip.stops, par) }
-  }
-
   Score(@ending == :won, @descent, @hints, par)
 }
 

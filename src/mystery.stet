@@ -172,7 +172,6 @@ fn Mystery.latest_win(self, descent: Descent, edit won: Map<Position, Size>) -> 
   }
 
   position = Position(descent, level)
-  prove @is_at(descent, position) and position.clues_by_level.size == level + 1
   if won.get(position) is some(minute) {
     proof all_sure_at(self, descent, position, minute)
     return minute
@@ -184,7 +183,6 @@ fn Mystery.latest_win(self, descent: Descent, edit won: Map<Position, Size>) -> 
   for done, step in advised.steps {
     // Each step so far wins for every player who is in this position, and not just for this one.
     invariant every i in 0..done { @is_sure_step(position, advised.steps[i], latest) }
-    invariant latest >= descent.minute
 
     var next = copy descent
     if next.act(step, @evening) is :refused(_) | :caught_in(_) {

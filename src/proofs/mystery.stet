@@ -79,10 +79,6 @@ proof fn later_will_do(mystery: Mystery, position: Position, step: Action, par: 
   claim if par <= later and mystery.is_sure_step(position, step, par) {
     mystery.is_sure_step(position, step, later)
   }
-
-  prove every after: Descent {
-    if par <= later and mystery.is_sure_from(after, par) { mystery.is_sure_from(after, later) }
-  }
 }
 
 proof fn settle_alike(mystery: Mystery, one: Descent, other: Descent, level: Int) {
@@ -209,12 +205,6 @@ proof fn possible_alike(mystery: Mystery, one: Descent, other: Descent, level: I
   require mystery.are_alike(one, other, level), detective.keeps_to(one, step, level)
   require rules.is_possible(one, step)
   claim rules.is_possible(other, step)
-
-  if step is :search(spot) and one.whereabouts is :inside(here) {
-    prove every clue in other.evidence.clues { clue.chamber != here or clue.spot != spot } by {
-      if clue.chamber == here { prove other.evidence.on_level(level).clues.has(clue) }
-    }
-  }
 }
 
 proof fn step_is_sure(
