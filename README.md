@@ -36,16 +36,47 @@ long as more clues could shorten the list of suspects.
 | `look`, `map`, `notes`, `cast`, `help` | get your bearings | free |
 | `think PERSON` | see which chambers their marks fit | free |
 | `ask PERSON` | hear them boast | free |
-| `hint` | learn the trail so far, and a good next step | free |
-| `name PERSON`, `give up` | end the case, and see the replay | |
+| `trail LEVEL PERSON`, `trail LEVEL clear` | jot who carried the bucket into a level, or rub it out | free |
+| `trail` | see your jots, and what your clues say of each | free |
+| `hint` | learn how far the bucket is traced, and a good next step | free, but it forfeits a star |
+| `name PERSON`, `give up` | end the case, and see the replay and how you did | |
 | `quit` | leave without the answer | |
 
 Names can be cut short, as in `s w`, `t c` and `go arm`, except after `name`. A chamber needs at
 least two letters.
 
+## The trail
+`trail 3 gus` jots that Gus carried the bucket into level 3, in place of any earlier jot there. You
+can jot anywhere, even once you're hauled out. Jots are only opinions, and change no clue, hint,
+verdict or star. Each is judged afresh whenever it's shown, from all your clues and the opening's
+rules, elimination included. It gets the first of these that applies:
+
+| Your clues say | When |
+|-|-|
+| `ruled out` | that person can't have carried it in |
+| `proved` | nobody else can have |
+| `clashes with level N` | it can't be true together with your jot on level N, the nearest lower one that isn't ruled out |
+| `possible` | otherwise |
+
+## How you did
+After `name` or `give up`, a debrief shows who really carried the bucket into each level, where it
+changed hands, how many people your clues allowed, and your jot. For the lowest level that you left
+unproved, it gives one more search that would have proved it, or says that it needed at least two.
+
+Then you get a star for each of these:
+1. You named the picker.
+2. You did so with proof: your clues left nobody else.
+3. You did so with proof, and never asked for a hint. **Any `hint` forfeits this star,** even at the
+   hole. `think` and `trail` don't.
+4. You did so with proof, weren't hauled out, and spent no more minutes than par, counting the rope.
+
+Par is the most minutes that following the hints from the start can take to leave just the picker,
+however their toss-ups are settled. The ranks, from no stars to four, are Bait, Lucky Limpet, Able
+Paddler, Chief Winkler and Grand Inspector of Buckets.
+
 ## What's proved, checked and tested
 **Proved,** for calls that return. The proofs start from a command that has been understood, and all
-but the last stop at the game's state, short of the words on the screen.
+but the last two stop at the game's state, short of the words on the screen.
 - A game starts at the hole, with nothing found, in the case that it was given.
 - What really happened fits the evidence, from the deal and after every command. Nobody collides
   twice on a level, a collision swaps just the buckets of the two who fell, and two buckets never end
@@ -64,8 +95,17 @@ but the last stop at the game's state, short of the words on the screen.
 - The step that a hint chooses never gets you hauled out, wherever you've strayed.
 - You win by naming the true picker, and in no other way. You get one try, and being hauled out
   doesn't end the game.
+- A jot that's judged proved is true, one that's ruled out is false, and two that clash aren't both
+  true. Only you change a jot.
+- Only a win earns a star, and you only get a second if nobody else fits your clues. Every hint is
+  counted, and nothing else is. With proof, you get the third just when that count is 0, and the
+  fourth just when you weren't hauled out and are within par.
+- If you take the hints' steps from the start to their end without asking for them, and name the
+  picker, you earn all four stars, however you settle the toss-ups.
+- Your jots change no clue, no star and no win or loss, nor any reply but the trail and the one that
+  ends the case.
 - Until you name someone or give up, the reply to a command depends on what really happened only
-  through the briefing and the clues that you've found.
+  through the briefing and the clues that you've found. That includes the trail.
 
 src/rules.stet has the rules of a move, a search and a wait, as the proofs read them.
 
@@ -78,12 +118,17 @@ and the steps only run out when exactly one person fits the evidence, who is the
 proves that the hints' choices are the best ones, and another sensible route can still run out of time.
 
 **Only tested:**
-- That dealing ends quickly and without a panic, and that a number keeps giving the same case (about
-  200 on each tide are pinned).
+- That dealing and working out par end quickly and without a panic, and that a number keeps
+  giving the same case (about 200 on each tide are pinned).
 - That the detective notices every toss-up, and that no case is thrown back for one that it would win.
 - The numbers of gatherers and chambers above, that below the top level there's always a dry way
   out, and that the bucket changes hands on nearly every level.
 - That every suspect really does fit, against a brute-force model.
+- That a jot is called proved, ruled out or clashing whenever it should be, and the debrief's counts
+  and its one more search, against a brute-force model.
+- That par is no more than the slowest way of following the hints, against playing every route, and
+  that any route which leaves just the picker counts as proof.
+- That jots change nothing in the last reply but their own column.
 - That typing what the hints say wins, and that they're true and can be followed once you've
   strayed. After that, they can lose a case that another route would have won.
 - That past a lost level the hints follow the right person, against a brute-force model, and only say
@@ -91,4 +136,5 @@ proves that the hints' choices are the best ones, and another sensible route can
 - Reading your typing, and so that a mistyped line is free unless it spells another command. Every
   direction with a letter dropped, doubled or swapped is tried against every chamber.
 - All the wording. The briefing, the map, the notes, `look`, `think`, the status line, the floods,
-  the verdict and the replay are each compared with what really happened in dealt cases.
+  the verdict, the replay and the debrief's table are each compared with what really happened in
+  dealt cases.
