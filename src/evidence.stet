@@ -61,6 +61,26 @@ fn collisions_among(party: [Gatherer]) -> List<Collision> {
   }))
 }
 
+// Returns the two who fell in a chamber, or none if the clues allow more than one pair. Nobody
+// collides twice on a level, so the clues of its other chambers count too.
+pub fn Evidence.who_fell(self, chamber: Int) -> Collision? {
+  others = @cave.row(@cave.chambers[chamber].level).filter(n => n != chamber)
+  pairs = @explanations(chamber).filter(pair => @can_explain(others, [pair]))
+  if pairs.size == 1 { pairs[0] } else { none }
+}
+
+// Says whether these chambers can each be given a pair that fits its marks, with nobody used twice
+// and nobody from the pairs that are `taken`.
+fn Evidence.can_explain(self, chambers: [Int], taken: [Collision]) -> Bool {
+  chamber = chambers.first() else return true
+  for pair in @explanations(chamber) {
+    if taken.any(other => other.involves(pair.first) or other.involves(pair.second)) { continue }
+    if @can_explain(chambers[1..], taken + [pair]) { return true }
+  }
+
+  false
+}
+
 // Returns everyone who could have filled the bucket, going by the clues so far.
 pub fn Evidence.suspects(self) -> List<Gatherer> {
   // Nobody who fits the evidence is left out. So if there's one suspect, nobody else fits.

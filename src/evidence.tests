@@ -1,4 +1,6 @@
-import ./samples { no_clues, small_evening }
+import ./cave { Tide }
+import ./mystery
+import ./samples { no_clues, pairs_that_fit, small_evening, wanderings }
 
 fn after_searching(searches: [(Int, Spot)]) -> Evidence {
   var evidence = no_clues()
@@ -72,4 +74,27 @@ test "the suspects are exactly those whom some evening would fit" (
   var evidence = after_searching(searches.map(((chamber, spot)) => (Int(chamber), spot)))
   evidence.bringer = evidence.party[Int(bringer) % 5]
   expect evidence.suspects() == suspects_by_trying_everything(evidence)
+}
+
+test "two spots can fit two pairs, until the third or another chamber rules one out" {
+  // The Library's floor and pool fit Agatha with Edgar, or Gus with Hester.
+  party = no_clues().party + [:gus]
+  searches: List<(Int, Spot)> = [(0, :floor), (0, :pool)]
+  expect Evidence { ..after_searching(searches), party }.who_fell(0) is none
+
+  // The Chapel's wall shows a saucepan, so Gus or Hester was there.
+  wall = (each(0, 1), Spot.wall)
+  expect Evidence { ..after_searching(searches + [wall]), party }.who_fell(0)
+    == Collision(:agatha, :edgar)
+}
+
+test "who fell is known just when every casting of the level agrees" {
+  set_time_limit(120s)
+  number = each(1..=3)
+  dealt = mystery.deal(each(Tide.all), number)
+  end = wanderings(dealt, number).last() else panic("a trip has a start")
+  for chamber in dealt.cave.numbers() {
+    pairs = pairs_that_fit(end.evidence, chamber)
+    expect end.evidence.who_fell(chamber) == if pairs is [only] { only } else { none }
+  }
 }

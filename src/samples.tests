@@ -97,6 +97,14 @@ pub fn castings(party: [Gatherer], chambers: [Int], clues: [Clue]) -> List<List<
   found
 }
 
+// Returns every pair who could have fallen in a chamber, by trying every casting of its level.
+pub fn pairs_that_fit(evidence: Evidence, chamber: Int) -> List<Collision> {
+  row = evidence.cave.row(evidence.cave.chambers[chamber].level)
+  at = row.find(chamber) else panic("a chamber is on its own level")
+  ways = castings(evidence.party, row, evidence.clues)
+  Set.of(ways.map(casting => Collision(casting[2 * at], casting[2 * at + 1]))).keys()
+}
+
 // Returns every journey that the bucket could have made, by trying every casting of every level. A
 // journey has who carried it into each level, from the top, and then who came up with it.
 pub fn journeys(evidence: Evidence) -> List<List<Gatherer>> {
