@@ -36,6 +36,7 @@ long as more clues could shorten the list of suspects.
 | `look`, `map`, `notes`, `cast`, `help` | get your bearings | free |
 | `think PERSON` | see which chambers their marks fit | free |
 | `ask PERSON` | hear them boast | free |
+| `picture`, `picture CHAMBER` | see the collision in a chamber that you've searched | free |
 | `trail LEVEL PERSON`, `trail LEVEL clear` | jot who carried the bucket into a level, or rub it out | free |
 | `trail` | see your jots, and what your clues say of each | free |
 | `hint` | learn how far the bucket is traced, and a good next step | free, but it forfeits a star |
@@ -44,6 +45,15 @@ long as more clues could shorten the list of suspects.
 
 Names can be cut short, as in `s w`, `t c` and `go arm`, except after `name`. A chamber needs at
 least two letters.
+
+## Picturing a collision
+`picture` tells who ran into whom in the chamber where you stand, and how they landed. `picture arm`
+does the same for the Armoury from anywhere, even once it has flooded or you're hauled out. It says
+nothing of the bucket.
+
+First you have to search every spot there that isn't spoiled. A picture never tells you more than
+your clues do, so if a spoiled spot leaves two pairs who could have fallen there, it also waits until
+clues from the rest of that level rule one out.
 
 ## The trail
 `trail 3 gus` jots that Gus carried the bucket into level 3, in place of any earlier jot there. You

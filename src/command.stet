@@ -2,6 +2,7 @@
 import ./cast { Gatherer, Spot }
 import ./cave { Direction }
 import ./evidence { Evidence }
+import ./rooms { Room }
 
 pub type Command =
   | go(Direction)
@@ -23,11 +24,19 @@ pub type Question =
   | cast
   | ask(Gatherer)
   | think(Gatherer)
+  | picture(Room?)  // With no room, it's where the player stands.
   | trail
   | help
   | unclear(Muddle)
 
-pub type Muddle = which_way | which_spot | which_person | which_picker | which_jot | unknown
+pub type Muddle =
+  | which_way
+  | which_chamber
+  | which_spot
+  | which_person
+  | which_picker
+  | which_jot
+  | unknown
 
 const filler: List<Text> = ["the", "to", "at", "about", "in", "please"]
 
@@ -47,6 +56,8 @@ pub fn parse(line: Str, evidence: Evidence) -> Command {
     "look" | "l" => if noun.is_empty() or noun == "around" { :consult(:look) } else { search(noun) }
     "ask" | "talk" => about_someone(noun, evidence, who => :ask(who))
     "think" | "t" => about_someone(noun, evidence, who => :think(who))
+    "picture" if noun.is_empty() => :consult(:picture(none))
+    "picture" => picturing(noun, evidence)
     "trail" if noun.is_empty() => :consult(:trail)
     "trail" => jot(words[1..], evidence) else :consult(:unclear(:which_jot))
     "name" | "accuse" => accusation(noun, evidence)
@@ -92,10 +103,18 @@ table direction(word: Str) -> Direction? {
 
 fn movement(noun: Str, evidence: Evidence) -> Command? {
   if direction(noun) is some(way) { return :go(way) }
+  :go_to(try chamber_named(noun, evidence))
+}
 
+fn picturing(noun: Str, evidence: Evidence) -> Command {
+  at = chamber_named(noun, evidence) else return :consult(:unclear(:which_chamber))
+  :consult(:picture(evidence.cave.chambers[at].room))
+}
+
+fn chamber_named(noun: Str, evidence: Evidence) -> Int? {
   // One letter could be what's left of a direction, so it never names a chamber.
   if noun.size < 2 { return none }
-  :go_to(try only_match(noun, evidence.cave.chambers.map(chamber => chamber.room.name)))
+  only_match(noun, evidence.cave.chambers.map(chamber => chamber.room.name))
 }
 
 fn search(noun: Str) -> Command {

@@ -41,6 +41,31 @@ test "asking and thinking" {
   expect typed(each("think", "think gus")) == :consult(:unclear(:which_person))
 }
 
+test "picturing" {
+  expect typed(each("picture", "Picture, please!", "picture the")) == :consult(:picture(none))
+  expect typed(each("picture pantry", "PICTURE THE PANTRY!", "picture pa"))
+    == :consult(:picture(:pantry))
+  rest = each("p", "sauna", "edgar", "up", "wall", "pantries", "pantry chapel", "é")
+  expect typed("picture {rest}") == :consult(:unclear(:which_chamber))
+}
+
+test "a chamber's name is cut short after picture just as after go" {
+  room = each(Room.all)
+  evidence = everything()
+  for size in 1..=room.name.size {
+    start = room.name[..size]
+    meant: Question = if start == "the" {
+      :picture(none)  // "The" is skipped as a word of its own, here as after go.
+    } else if parse("go {start}", evidence) is :go_to(_) {
+      :picture(room)
+    } else {
+      :unclear(:which_chamber)
+    }
+
+    expect parse("picture {start}", evidence) == :consult(meant)
+  }
+}
+
 test "a jot takes a level of this cave, and then one of the party or clear" {
   expect typed(each("trail", "Trail?")) == :consult(:trail)
   expect typed(each("trail 2 edgar", "trail 2 e", "TRAIL 2, Edg.")) == :jot(1, :edgar)
@@ -133,7 +158,9 @@ test "a slip of the finger is free, unless it still means the same" {
   words = Room.all.map(room => room.name)
     + Spot.all.map(spot => spot.name)
     + Direction.all.map(way => way.name)
-    + ["wait", "quit", "give up", "look", "map", "notes", "cast", "trail", "hint", "help"]
+    + [
+      "wait", "quit", "give up", "look", "map", "notes", "cast", "picture", "trail", "hint", "help",
+    ]
   for word in words {
     for slip in slips(word) {
       read_as = parse(slip, evidence)

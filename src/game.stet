@@ -9,6 +9,7 @@ import ./evening { Evening }
 import ./evidence { Evidence }
 import ./mystery { Mystery, Trip }
 import ./notebook
+import ./picture
 import ./replay
 import ./rules
 import ./scene
@@ -232,6 +233,7 @@ fn answer(question: Question, descent: Descent, jots: Jots) -> List<Text> {
     :cast => [notebook.cast_list(evidence.party)]
     :ask(who) => [story.boast(who)]
     :think(who) => thinking.think_about(who, evidence)
+    :picture(room) => [picture.tell(room, descent) else clarification(:which_chamber, evidence)]
     :trail => trail.show(jots, evidence)
     :help => story.help(evidence)
     :unclear(muddle) => [clarification(muddle, evidence)]
@@ -243,6 +245,7 @@ fn clarification(muddle: Muddle, evidence: Evidence) -> Text {
   levels = evidence.cave.level_count()
   match muddle {
     :which_way => "Go where? Say UP, DOWN, LEFT or RIGHT, or GO and the name of a chamber."
+    :which_chamber => "Picture where? Say PICTURE and the name of a chamber."
     :which_spot => "One spot at a time: SEARCH WALL, SEARCH FLOOR or SEARCH POOL."
     :which_person => "Whom do you have in mind? Add a name, or its first letter: {names}."
     :which_picker => "You get one try, so give one whole name: {names}."

@@ -322,6 +322,36 @@ test "the help explains the trail and the stars, and warns that a hint forfeits 
   expect help.contains("There are four stars") and help.contains("it forfeits a star")
 }
 
+test "the help lists picture among the free commands" {
+  [_, _, _, _, free, ..] = story.help(no_clues()) else panic("the help has both lists")
+  expect cells(free).map(row => row[0]).filter(entry => entry.starts_with("picture"))
+    == ["picture", "picture CHAMBER"]
+}
+
+test "a picture is free and stays the same, from elsewhere, under water and once hauled out" {
+  var game = small_game()
+  told = game.enter("down, trail 1 b, hint, search wall, search floor, search pool, picture")
+  expect told.starts_with("In the Ballroom, Cosmo runs into Edgar.")
+  for line in ["left"] + List.filled(10, "wait") {
+    _ = game.enter(line)
+    before = copy game
+    expect game.enter("picture ballroom") == told and game == before
+  }
+
+  expect game.descent.whereabouts is :hauled_out
+}
+
+test "a searched chamber that fits two pairs isn't pictured until another rules one out" {
+  var game = Game(mystery.deal(:ordinary, 1))
+  expect game.enter("down, search floor, search pool, think agatha").ends_with("maybe, with Edgar")
+  expect game.enter("think gus").ends_with("maybe, with Hester")
+  expect game.enter("picture") == "You can't picture the Sauna yet."
+
+  // Two of the three saucepans were in the Nursery, so Gus and Hester weren't both in the Sauna.
+  expect game.enter("go nursery, search wall, picture sauna")
+    .starts_with("In the Sauna, Agatha runs into Edgar.")
+}
+
 type Word =
   | up
   | down
@@ -335,6 +365,7 @@ type Word =
   | map
   | notes
   | cast
+  | picture
   | trail
   | hint
   | help
@@ -344,6 +375,7 @@ type Position = Int where 0 <= it < 15
 type Keystrokes =
   | say(Word)
   | go_to(Position)
+  | picture(Position)
   | think(Position)
   | ask(Position)
   | jot(Position, Position)
@@ -352,6 +384,7 @@ fn Keystrokes.line(self, dealt: Mystery) -> Text {
   match self {
     :say(word) => word.name
     :go_to(n) => "go {dealt.cave.chambers[n % dealt.cave.chambers.size].room.name}"
+    :picture(n) => "picture {dealt.cave.chambers[n % dealt.cave.chambers.size].room.name}"
     :think(n) => "think {dealt.party[n % dealt.party.size].name}"
     :ask(n) => "ask {dealt.party[n % dealt.party.size].name}"
     :jot(level, n) => "trail {level % 5 + 1} {dealt.party[n % dealt.party.size].name}"

@@ -53,6 +53,8 @@ pub fn help(evidence: Evidence) -> List<Text> {
       "  cast                    everyone's quirks",
       "  ask PERSON              hear why the bucket is obviously theirs",
       "  think PERSON            see which chambers their marks fit",
+      "  picture                 the collision in the chamber that you're in",
+      "  picture CHAMBER         the collision in that one, from anywhere",
       "  trail                   your jots, and what your clues say of each",
       "  trail LEVEL PERSON      jot who carried the bucket into that level",
       "  trail LEVEL clear       rub that jot out",
@@ -64,6 +66,10 @@ pub fn help(evidence: Evidence) -> List<Text> {
       "  give up                 see what happened",
       "  quit                    leave it a mystery",
     ].join("\n"),
+    """
+      You can PICTURE a collision once you've searched every spot there that isn't spoiled, and your
+      clues leave only one pair who could have fallen there.
+      """,
     """
       Your jots are only opinions. The trail calls each one ruled out, proved or possible, going by
       all your clues, or says that it clashes with the nearest lower jot that isn't ruled out.
