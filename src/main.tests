@@ -303,3 +303,114 @@ fn trail_with(level_3: Str) -> Text {
       1      -
     """
 }
+
+// Plays the lines, which are separated by commas or line breaks, and returns the reply to each
+// picture. All else that's printed has to be just as in a game without them.
+fn pictures_in(options: Str, lines: Str) -> List<Text> {
+  typed = lines.replace(", ", "\n").lines().map(line => "{line}")
+  var pictures = List<Text>(), others = List<Text>()
+  for n, reply in replies_to(options, typed) {
+    if is_picture(typed[n]) { pictures.push(reply.cut_text("\n\n[").0) } else { others.push(reply) }
+  }
+
+  expect others == replies_to(options, typed.filter(line => not is_picture(line)))
+  pictures
+}
+
+fn is_picture(line: Str) -> Bool { line.lower_ascii().starts_with("picture") }
+
+// Each reply comes with the status line that follows it.
+fn replies_to(options: Str, typed: [Text]) -> List<Text> {
+  played = run_command(options, input: typed.join("\n"))
+  expect played.exit_code == 0
+  played.stdout.split_text("]\n\n").map(reply => "{reply}")[1..]
+}
+
+const picture_where = "Picture where? Say PICTURE and the name of a chamber."
+
+const armoury_in_case_42 = """
+  In the Armoury, Barnaby runs into Edgar. They sit down hard, and forty
+  icicles drop in a neat outline around them.
+  """
+
+test "a chamber is pictured once all three spots are searched" with scenarios {
+  with_game(() => {
+    lines = """
+      down, picture, search wall, search floor, picture, search pool, picture, picture armoury, quit
+      """
+    not_yet = "You can't picture the Armoury yet."
+    expect pictures_in("--tide ordinary --case 42", lines)
+      == [not_yet, not_yet, armoury_in_case_42, armoury_in_case_42]
+  })
+}
+
+test "a picture doesn't wait for a spoiled spot" with scenarios {
+  with_game(() => {
+    lines =
+      "down, search floor, picture, search pool, picture, go theatre, picture, picture sa, quit"
+    sauna = """
+      In the Sauna, Cosmo runs into Gus. They sit down hard in the warm spring,
+      and stay a little longer than they need to.
+      """
+    expect pictures_in("--tide neap --case 3", lines)
+      == ["You can't picture the Sauna yet.", sauna, "You can't picture the Theatre yet.", sauna]
+  })
+}
+
+test "picture asks where, unless it's given one chamber of this cave" with scenarios {
+  with_game(() => {
+    lines = """
+      picture, picture armoury, picture o, picture or, picture ba, picture chapel, picture gus
+      PICTURE THE SAUNA!, quit
+      """
+    expect pictures_in("--tide ordinary --case 42", lines) == [
+      picture_where,
+      "You can't picture the Armoury yet.",
+      picture_where,
+      "You can't picture the Organ yet.",
+      picture_where,
+      picture_where,
+      picture_where,
+      "You can't picture the Sauna yet.",
+    ]
+  })
+}
+
+test "a flooded chamber can be pictured" with scenarios {
+  with_game(() => {
+    lines = """
+      down, search wall, search floor, search pool, left, search floor, wait, wait, picture arm
+      picture, quit
+      """
+    expect pictures_in("--tide ordinary --case 42", lines)
+      == [armoury_in_case_42, "You can't picture the Sauna yet."]
+  })
+}
+
+test "someone who was hauled out can picture a chamber by name" with scenarios {
+  with_game(() => {
+    lines = "down, search wall, search pool, {"wait, ".repeat(7)}picture, picture laundry, give up"
+    laundry = """
+      In the Laundry, Dorrit runs into Fenna. They go through the kelp on a fast
+      spin, and sit down hard.
+      """
+    expect pictures_in("--tide spring --case 4", lines) == [picture_where, laundry]
+  })
+}
+
+test "picturing forfeits no star" with scenarios {
+  with_game(() => {
+    lines = """
+      down, search floor, go theatre, search wall, search floor, go alley, search wall, go nursery
+      search wall, search floor, go chapel, search floor, search pool, search wall, picture
+      picture nursery, name cosmo
+      """
+    chapel = """
+      In the Chapel, Barnaby runs into Cosmo. They sit down hard. The echo keeps
+      the word going for a full minute.
+      """
+    expect pictures_in("--tide neap --case 3", lines)
+      == [chapel, "You can't picture the Nursery yet."]
+    expect debrief_after("--tide neap --case 3", lines).contains("4 stars out of 4")
+  })
+}
