@@ -107,6 +107,9 @@ but the last two stop at the game's state, short of the words on the screen.
   doesn't end the game.
 - A jot that's judged proved is true, one that's ruled out is false, and two that clash aren't both
   true. Only you change a jot.
+- Picturing takes no time, and changes no clue, jot, hint or star. A pair is only picked for a
+  picture once every unspoiled spot there is searched. They're the two who really fell, and no other
+  pair fits your clues.
 - Only a win earns a star, and you only get a second if nobody else fits your clues. Every hint is
   counted, and nothing else is. With proof, you get the third just when that count is 0, and the
   fourth just when you weren't hauled out and are within par.
@@ -115,7 +118,7 @@ but the last two stop at the game's state, short of the words on the screen.
 - Your jots change no clue, no star and no win or loss, nor any reply but the trail and the one that
   ends the case.
 - Until you name someone or give up, the reply to a command depends on what really happened only
-  through the briefing and the clues that you've found. That includes the trail.
+  through the briefing and the clues that you've found. That includes the trail and pictures.
 
 src/rules.stet has the rules of a move, a search and a wait, as the proofs read them.
 
@@ -136,6 +139,8 @@ proves that the hints' choices are the best ones, and another sensible route can
 - That every suspect really does fit, against a brute-force model.
 - That a jot is called proved, ruled out or clashing whenever it should be, and the debrief's counts
   and its one more search, against a brute-force model.
+- That a searched chamber is pictured whenever only one pair fits, against a brute-force model, that
+  it's the chamber you meant, and that the words have the replay's two people and its landing.
 - That par is no more than the slowest way of following the hints, against playing every route, and
   that any route which leaves just the picker counts as proof.
 - That jots change nothing in the last reply but their own column.

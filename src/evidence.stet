@@ -64,21 +64,61 @@ fn collisions_among(party: [Gatherer]) -> List<Collision> {
 // Returns the two who fell in a chamber, or none if the clues allow more than one pair. Nobody
 // collides twice on a level, so the clues of its other chambers count too.
 pub fn Evidence.who_fell(self, chamber: Int) -> Collision? {
-  others = @cave.row(@cave.chambers[chamber].level).filter(n => n != chamber)
+  // The pair is the same in every evening that fits, so it's true, and it's nothing new.
+  claim every evening: Evening {
+    if @fits(evening) and result is some(pair) { pair == evening.collisions[chamber] }
+  }
+
+  level = @cave.chambers[chamber].level
+  others = @cave.numbers().filter(n => n != chamber and @cave.chambers[n].level == level)
+  prove every j in 0..others.size {
+    every i in 0..j { others[i] < others[j] }
+  }
+
+  prove every evening: Evening {
+    if @fits(evening) {
+      are_all_apart(evening, others, [evening.collisions[chamber]])
+    }
+  }
+
   pairs = @explanations(chamber).filter(pair => @can_explain(others, [pair]))
+  prove every evening: Evening {
+    if @fits(evening) { pairs.has(evening.collisions[chamber]) }
+  }
+
   if pairs.size == 1 { pairs[0] } else { none }
 }
 
 // Says whether these chambers can each be given a pair that fits its marks, with nobody used twice
 // and nobody from the pairs that are `taken`.
 fn Evidence.can_explain(self, chambers: [Int], taken: [Collision]) -> Bool {
+  claim every evening: Evening {
+    if @fits(evening) and are_all_apart(evening, chambers, taken) { result }
+  }
+
   chamber = chambers.first() else return true
-  for pair in @explanations(chamber) {
+  pairs = @explanations(chamber)
+  for done, pair in pairs {
+    invariant every evening: Evening {
+      if @fits(evening) and are_all_apart(evening, chambers, taken) {
+        not pairs[..done].has(evening.collisions[chamber])
+      }
+    }
+
     if taken.any(other => other.involves(pair.first) or other.involves(pair.second)) { continue }
     if @can_explain(chambers[1..], taken + [pair]) { return true }
   }
 
   false
+}
+
+// Says whether nobody fell in two of these chambers, or in one of them and a pair that's `taken`.
+spec fn are_all_apart(evening: Evening, chambers: [Int], taken: [Collision]) -> Bool {
+  collisions = evening.collisions
+  (every n in chambers { 0 <= n < collisions.size }) and every j, n in chambers {
+    (every other in taken { are_apart(other, collisions[n]) })
+      and every i in 0..j { are_apart(collisions[chambers[i]], collisions[n]) }
+  }
 }
 
 // Returns everyone who could have filled the bucket, going by the clues so far.

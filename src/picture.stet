@@ -2,7 +2,7 @@
 // so it can't give anything away.
 import ./cast { Spot }
 import ./descent { Descent }
-import ./evening { Collision }
+import ./evening { Collision, Evening }
 import ./evidence { Evidence }
 import ./pratfalls
 import ./rooms { Room }
@@ -26,9 +26,24 @@ fn chamber_meant(named: Room?, descent: Descent) -> Int? {
 }
 
 fn pictured(evidence: Evidence, chamber: Int) -> Collision? {
+  // A picture waits for the searches, and then only for the clues to settle who fell.
+  claim result == if is_searched(evidence, chamber) { evidence.who_fell(chamber) } else { none }
+
+  // It never names the wrong people, and never rules out an evening that the clues allow.
+  claim every evening: Evening {
+    if evidence.fits(evening) and result is some(fallen) { fallen == evening.collisions[chamber] }
+  }
+
   spoiled = evidence.cave.chambers[chamber].room.spoiled
   if Spot.all.any(spot => spoiled != spot and evidence.marks(chamber, spot) is none) { return none }
 
   // With a spot spoiled, the other two can still fit two pairs. Saying which would be a free clue.
   evidence.who_fell(chamber)
+}
+
+spec fn is_searched(evidence: Evidence, chamber: Int) -> Bool {
+  0 <= chamber < evidence.cave.chambers.size and every spot: Spot {
+    evidence.cave.chambers[chamber].room.spoiled == spot
+      or any clue in evidence.clues { clue.chamber == chamber and clue.spot == spot }
+  }
 }
