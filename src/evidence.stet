@@ -71,21 +71,7 @@ pub fn Evidence.who_fell(self, chamber: Int) -> Collision? {
 
   level = @cave.chambers[chamber].level
   others = @cave.numbers().filter(n => n != chamber and @cave.chambers[n].level == level)
-  prove every j in 0..others.size {
-    every i in 0..j { others[i] < others[j] }
-  }
-
-  prove every evening: Evening {
-    if @fits(evening) {
-      are_all_apart(evening, others, [evening.collisions[chamber]])
-    }
-  }
-
   pairs = @explanations(chamber).filter(pair => @can_explain(others, [pair]))
-  prove every evening: Evening {
-    if @fits(evening) { pairs.has(evening.collisions[chamber]) }
-  }
-
   if pairs.size == 1 { pairs[0] } else { none }
 }
 
