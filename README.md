@@ -53,7 +53,7 @@ nothing of the bucket.
 
 First you have to search every spot there that isn't spoiled. A picture never tells you more than
 your clues do, so if a spoiled spot leaves two pairs who could have fallen there, it also waits until
-clues from the rest of that level rule one out.
+clues from the rest of that level rule one out. In a few cases, no clue ever does.
 
 ## The trail
 `trail 3 gus` jots that Gus carried the bucket into level 3, in place of any earlier jot there. You
@@ -85,8 +85,11 @@ however their toss-ups are settled. The ranks, from no stars to four, are Bait, 
 Paddler, Chief Winkler and Grand Inspector of Buckets.
 
 ## What's proved, checked and tested
-**Proved,** for calls that return. The proofs start from a command that has been understood, and all
-but the last two stop at the game's state, short of the words on the screen.
+The hints come from a built-in detective, who knows only what you know. A toss-up is where it finds
+two of a chamber's spots equally good to search.
+
+**Proved.** The proofs start from a command that has been understood, and all but the last two stop
+short of the words on the screen. They don't rule out a crash or a hang.
 - A game starts at the hole, with nothing found, in the case that it was given.
 - What really happened fits the evidence, from the deal and after every command. Nobody collides
   twice on a level, a collision swaps just the buckets of the two who fell, and two buckets never end
@@ -100,38 +103,37 @@ but the last two stop at the game's state, short of the words on the screen.
 - Every move, search or wait that the rules allow is done, and costs just what the table above says.
   A walk follows real passages, by the shortest way that stays dry. Anything else, such as a
   direction with no passage or a free command, costs nothing and changes nothing in the cave.
-- A search adds just the true marks of the spot that you chose, in the chamber where you stand.
-  Nothing loses a clue.
+- A search that you finish adds just the true marks of the spot that you chose, in the chamber where
+  you stand. Nothing loses a clue.
 - The step that a hint chooses never gets you hauled out, wherever you've strayed.
 - You win by naming the true picker, and in no other way. You get one try, and being hauled out
   doesn't end the game.
 - A jot that's judged proved is true, one that's ruled out is false, and two that clash aren't both
   true. Only you change a jot.
-- Picturing takes no time, and changes no clue, jot, hint or star. A pair is only picked for a
-  picture once every unspoiled spot there is searched. They're the two who really fell, and no other
+- Picturing takes no time, and changes no clue, jot, hint or star. A chamber is never pictured
+  until you've searched all its unspoiled spots. The two in a picture really fell there, and no other
   pair fits your clues.
-- Only a win earns a star, and you only get a second if nobody else fits your clues. Every hint is
-  counted, and nothing else is. With proof, you get the third just when that count is 0, and the
-  fourth just when you weren't hauled out and are within par.
+- Only a win earns a star, and you only get a second if nobody else fits your clues. With those two,
+  you get the third just when you never asked for a hint, and the fourth just when you weren't hauled
+  out and are within par.
 - If you take the hints' steps from the start to their end without asking for them, and name the
   picker, you earn all four stars, however you settle the toss-ups.
 - Your jots change no clue, no star and no win or loss, nor any reply but the trail and the one that
   ends the case.
-- Until you name someone or give up, the reply to a command depends on what really happened only
-  through the briefing and the clues that you've found. That includes the trail and pictures.
+- Until you name someone or give up, no reply gives away more of what happened than the opening and
+  your own clues do. That includes hints, the trail and pictures.
 
 src/rules.stet has the rules of a move, a search and a wait, as the proofs read them.
 
-**Checked each time that a case is dealt:** a detective who sees only what you would see plays it
-against the same tide, and has to be left with the true picker as the only suspect. Where two of a
-chamber's spots are equally good, it has to win by searching either. Otherwise the case is thrown
+**Checked each time that a case is dealt:** the detective plays it against the same tide, and has to
+be left with just the true picker, whichever way each toss-up goes. Otherwise the case is thrown
 back. It's proved that this check is enough: in every case that's dealt, if you take the hints' steps
 from the start and settle those toss-ups in any way, you're never hauled out, each step takes time,
 and the steps only run out when exactly one person fits the evidence, who is the picker. Nothing
 proves that the hints' choices are the best ones, and another sensible route can still run out of time.
 
 **Only tested:**
-- That dealing and working out par end quickly and without a panic, and that a number keeps
+- That dealing and working out par end quickly and without a crash, and that a number keeps
   giving the same case (about 200 on each tide are pinned).
 - That the detective notices every toss-up, and that no case is thrown back for one that it would win.
 - The numbers of gatherers and chambers above, that below the top level there's always a dry way
@@ -150,6 +152,6 @@ proves that the hints' choices are the best ones, and another sensible route can
   to gamble when no clues in reach could shorten the list.
 - Reading your typing, and so that a mistyped line is free unless it spells another command. Every
   direction with a letter dropped, doubled or swapped is tried against every chamber.
-- All the wording. The briefing, the map, the notes, `look`, `think`, the status line, the floods,
+- All the wording. The opening, the map, the notes, `look`, `think`, the status line, the floods,
   the verdict, the replay and the debrief's table are each compared with what really happened in
   dealt cases.
