@@ -38,3 +38,42 @@ README.md or NOTES.md allows each of these, but a player could mind.
 3. **`picture the` doesn't name the Theatre, though `picture th` and `picture thea` do.** The ticket
    allows any two letters or more. With `--case 1`, type `down`, `go th`, `s w`, `s f`, `s p`, `left`,
    `picture the`. The reply is about the Boudoir, where the player stands. It costs nothing.
+
+## 2027-01-06, a second review, looking where the first didn't
+**No bug found.**
+
+### What was tried
+- Every case that a fresh game can get: 1 to 99,999 on each tide, dealt, mapped and given up. None
+  failed, no two read the same, and the slowest took 0.4 s. Blindly naming whoever came up with the
+  bucket wins about as often as chance: 21% on neap, 14% on ordinary and 12% on spring.
+- Three earlier versions, built from the history. 900 random games read the same as before `picture`,
+  and, up to the debrief, as before the trail. Of cases 1 to 300, none on neap, 10 on ordinary and 67
+  on spring differ from before the toss-ups were mended, which are the counts in that ticket.
+- The line about playing again, from 300 fresh games. Each gave the same game.
+- A pseudo-terminal: Ctrl-D alone and in mid-line, Ctrl-C, being stopped and continued, the signal
+  for a resize, and over five idle minutes. Also an arrow key, broken UTF-8, a byte-order mark, a
+  no-break space, curly quotes, and output to a full device.
+- 900 games that followed the hints but for up to 15 `wait`s, against a separate brute-force model of
+  whether the clues in reach could still shorten the list. That found the first item below.
+
+### For the owner to decide
+The three items above are still open. These two are new.
+
+1. **A hint can say "more clues may shorten the list" when no clue can.** With
+   `--tide spring --case 217`, type `down`, `s p`, `go pantry`, `s w`, `s f`, `wait` six times, and
+   `hint`. Any of the eight could have carried the bucket into level 5, which is past settling. Each
+   leads back to a different picker, so all eight stay suspects whatever is found above. Yet the hints
+   give 28 more steps with those words, and then say to gamble among the same eight. It's just the
+   rule in NOTES.md, which a ticket asked for, and it can't lose a case. But README.md says that the
+   hints lead on "for as long as more clues could shorten the list", and they go on for longer. Of 300
+   such games on each tide:
+
+   | Tide | Were told that more clues may help | Were told so at least once when none could |
+   |-|-|-|
+   | neap | 67 | 15 |
+   | ordinary | 115 | 41 |
+   | spring | 175 | 126 |
+
+2. **Ctrl-C loses a fresh case's number.** The number is only told in the game's last line. `quit`
+   and Ctrl-D print that line, but `down` and then Ctrl-C ends the game without it. So a player who
+   leaves a fresh case that way can't try it again or pass it on.
