@@ -3,6 +3,7 @@ import ./cave { Tide }
 import ./evening { Collision }
 import ./evidence { Clue }
 import ./mystery { Mystery }
+import ./rooms { Room }
 import ./samples { after, castings, cells, next_action, wanderings }
 
 test "thinking about someone says where they were, might have been and weren't" {
@@ -74,6 +75,44 @@ test "when level 3 of case 71 gets away, the hints lead on to two suspects" {
     "{lost} but more clues may shorten the list. {everyone} Follow Edgar on level 2.",
     "  Try: GO GULLET",
   ]
+}
+
+test "when anyone could have carried the bucket into a lost level, a hint says to gamble" {
+  dealt = mystery.deal(:spring, 217)
+  searches: List<Action> = [
+    :climb_down,
+    :search(:pool),
+    walk_to(dealt, :pantry),
+    :search(:wall),
+    :search(:floor),
+  ]
+  lost = "Agatha carried the bucket out of level 5. Who carried it in is past settling now,"
+  everyone = "Agatha, Barnaby, Cosmo, Dorrit, Edgar, Fenna, Gus or Ivo"
+  expect hints_after(dealt, searches + List.filled(6, Action.wait))
+    == [["{lost} so you'll have to gamble. So far, the picker could be {everyone}."]]
+}
+
+test "the hints stop leading on once the list is as short as a lost level allows" {
+  dealt = mystery.deal(:neap, 7)
+  actions = [Action.climb_down]
+    + List.filled(8, Action.wait)
+    + [Action.search(:wall), walk_to(dealt, :cloakroom), :search(:wall), :search(:pool)]
+    + [walk_to(dealt, :bakery), :search(:wall), :search(:pool), walk_to(dealt, :armoury)]
+  lost = "Edgar carried the bucket out of level 3. Who carried it in is past settling now,"
+  five = "So far, the picker could be Barnaby, Dorrit, Edgar, Gus or Hester."
+  four = "So far, the picker could be Barnaby, Dorrit, Edgar or Hester."
+  expect hints_after(dealt, actions) == [
+    [
+      "{lost} but more clues may shorten the list. {five} Follow Barnaby on level 1.",
+      "  Try: SEARCH WALL",
+    ],
+    ["{lost} so you'll have to gamble. {four}"],
+  ]
+}
+
+fn walk_to(dealt: Mystery, room: Room) -> Action {
+  at = dealt.cave.chambers.find_where(chamber => chamber.room == room)
+  :walk(at else panic("the room is in this cave"))
 }
 
 // Sums up the hints that lead on uphill, with a line for each person who is followed.
