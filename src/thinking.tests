@@ -250,6 +250,37 @@ fn lookalike(dealt: Mystery, clues: [Clue], edit rng: Rng) -> Mystery {
   other
 }
 
+// Returns the fewest suspects that the clues in reach could leave, by trying everything that they
+// might show.
+fn fewest_suspects_in_reach(dealt: Mystery, descent: Descent) -> Int {
+  searches = with_all_in_reach(dealt, descent).clues
+  var lists: List<List<Gatherer>> = [[descent.evidence.bringer]]
+  for level in reverse 0..dealt.cave.tide.levels {
+    row = dealt.cave.row(level)
+    findings = castings(dealt.party, row, descent.evidence.clues).group_by(casting => {
+      searches.filter_map(search => row.find(search.chamber).map(at => {
+        Collision(casting[2 * at], casting[2 * at + 1]).marks(search.spot)
+      }))
+    })
+
+    var earlier = Set<List<Gatherer>>()
+    for _, ways in findings {
+      for carriers in lists {
+        earlier.add(dealt.party.filter(who => ways.any(way => carriers.has(swapped(way, who)))))
+      }
+    }
+
+    lists = earlier.keys()
+  }
+
+  lists.map(list => list.size).min() else panic("the true evening fits")
+}
+
+// Returns whom someone swaps buckets with in a casting, or themselves if they miss everybody.
+fn swapped(casting: [Gatherer], who: Gatherer) -> Gatherer {
+  if casting.find(who) is some(at) { casting[at ^ 1] } else { who }
+}
+
 test "a hint only says to gamble when no clues in reach could shorten the list" (
   tide: Tide,
   number: Int,
@@ -263,6 +294,27 @@ test "a hint only says to gamble when no clues in reach could shorten the list" 
   expect hint(end)[0].contains("gamble") == (suspects.size > 1)
   for possible in [dealt, lookalike(dealt, end.evidence.clues, edit rng)] {
     expect with_all_in_reach(possible, end).suspects() == suspects
+  }
+
+  expect fewest_suspects_in_reach(dealt, end) == suspects.size
+}
+
+test "a hint only leads on if knowing all that happened ahead would shorten the list" (
+  tide: Tide,
+  number: Int,
+) {
+  set_time_limit(120s)
+  dealt = mystery.deal(tide, number)
+  var rng = random.new(number)
+  for descent in strayed_trip(dealt, number, edit rng) {
+    advised = detective.advice(descent) else continue
+    var all_knowing = copy descent.evidence
+    for chamber in 0..(advised.level + 1) * tide.width {
+      fallen = dealt.evening.collisions[chamber]
+      all_knowing.clues += Spot.all.map(spot => Clue { chamber, spot, marks: fallen.marks(spot) })
+    }
+
+    expect all_knowing.suspects().size < descent.evidence.suspects().size
   }
 }
 
@@ -286,10 +338,7 @@ fn whom_to_follow(dealt: Mystery, descent: Descent) -> (Int, Gatherer)? {
   for level in reverse 0..dealt.cave.tide.levels {
     row = dealt.cave.row(level)
     ways = castings(dealt.party, row, descent.evidence.clues)
-    sources = carriers.map(who => Set.of(ways.map(casting => {
-      if casting.find(who) is some(at) { casting[at ^ 1] } else { who }
-    })))
-
+    sources = carriers.map(who => Set.of(ways.map(casting => swapped(casting, who))))
     if sources.find_where(people => people.size > 1) is some(at)
         and row.any(n => has_news_in_reach(dealt, descent, n)) {
       return (level, carriers[at])
