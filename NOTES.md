@@ -53,8 +53,9 @@
   carried the bucket out of it, and the clues don't settle whom they would have had it from. The hint
   takes the lowest level that has someone open, and a spot that can still be searched in time whose
   marks aren't known from that chamber's other clues. It follows the first open person there, in the
-  cast's order, as if they were known to have carried the bucket out. With no such level, or once the
-  player is hauled out, it says to gamble and gives no step.
+  cast's order, as if they were known to have carried the bucket out. It says to gamble, and gives no
+  step, if there's no such level, if the player is hauled out, or if there are no more suspects than
+  people who may have carried the bucket out of that level.
 - `trail` takes a level as the map numbers it, so not `03` or `+3`, and `clear` has to be whole, since
   `c` is Cosmo. Punctuation and words such as "the" are skipped, as in every command. Anything else
   after `trail` changes nothing, and the player is told the form.

@@ -24,8 +24,12 @@ Every chamber saw one collision, and nobody collided twice on a level. Both peop
 the wall (their heads), the floor (their feet) and the pool (their snacks). You know who came up
 with the bucket. Find whom they hit on the lowest level, then follow that person on the level above,
 and so on to the top. Someone who hit nobody on a level kept their bucket. One missing mark rules a
-chamber out, so look for the rarest quirk first. If a level gets away, `hint` leads on uphill for as
-long as more clues could shorten the list of suspects.
+chamber out, so look for the rarest quirk first.
+
+If a level gets away, `hint` leads on uphill, to shorten the list of suspects. It tells you to gamble
+once it has no clue left to send you to, or there are no more suspects than people who may have
+carried the bucket out of the level that it would search. It never says so while clues in reach could
+shorten the list. But a hint may still lead on when nothing in reach will shorten it.
 
 | Type | To | Minutes |
 |-|-|-|
@@ -149,7 +153,8 @@ proves that the hints' choices are the best ones, and another sensible route can
 - That typing what the hints say wins, and that they're true and can be followed once you've
   strayed. After that, they can lose a case that another route would have won.
 - That past a lost level the hints follow the right person, against a brute-force model, and only say
-  to gamble when no clues in reach could shorten the list.
+  to gamble when no clues in reach could shorten the list, whatever they showed. Also that they only
+  lead on if knowing every collision on that level and above would shorten it.
 - Reading your typing, and so that a mistyped line is free unless it spells another command. Every
   direction with a letter dropped, doubled or swapped is tried against every chamber.
 - All the wording. The opening, the map, the notes, `look`, `think`, the status line, the floods,

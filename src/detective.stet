@@ -67,7 +67,8 @@ pub data Advice { level: Int, who: Gatherer, steps: List<Action> } where steps.s
 
 // Follows the first open person on the lowest level that has a useful clue in reach. Someone is
 // open if they may have carried the bucket out of a level, and it isn't settled whom they had it
-// from. Returns none if the case is solved, or no clue that could shorten the list is in reach.
+// from. Returns none if the case is solved, there's no such level, or the list of suspects is
+// already as short as the levels below that one allow.
 pub fn advice(descent: Descent) -> Advice? {
   // Whatever a hint says to do, the player is still dry when it's done.
   claim if result is some(advised) {
@@ -88,7 +89,11 @@ pub fn advice(descent: Descent) -> Advice? {
   for level in reverse 0..certain {
     carriers = evidence.holders_before(evidence.cave.count_above(level + 1))
     who = carriers.first_where(carrier => evidence.sources(level, carrier).size > 1) else continue
-    if follow(descent, level, who) is some(advised) { return advised }
+    advised = follow(descent, level, who) else continue
+
+    // No clue in reach can rule out one of these carriers, and each leads back to a different
+    // picker, so there will always be at least as many suspects.
+    return if evidence.suspects().size > carriers.size { advised } else { none }
   }
 
   none

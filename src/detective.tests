@@ -23,8 +23,14 @@ test "the detective doesn't start a search that the water would end" {
 }
 
 test "the detective moves up a level once one has flooded, and has no advice when time is up" {
-  in_library = [Action.climb_down, :walk(0)]
-  expect advice(after(in_library + List.filled(16, Action.wait)))
-    == Advice { level: 0, who: :agatha, steps: [:search(:floor)] }
-  expect advice(after(in_library + List.filled(26, Action.wait))) is none
+  // The Ballroom's floor shows that Cosmo had the bucket from Barnaby, Edgar or Hester.
+  in_library = [Action.climb_down, :search(:floor), :walk(0)]
+  expect advice(after(in_library + List.filled(14, Action.wait)))
+    == Advice { level: 0, who: :barnaby, steps: [:search(:pool)] }
+  expect advice(after(in_library + List.filled(24, Action.wait))) is none
+}
+
+test "the detective has no advice once a level has flooded with nobody ruled out" {
+  expect advice(after([Action.climb_down, :walk(0)] + List.filled(each(16, 26), Action.wait)))
+    is none
 }

@@ -150,13 +150,13 @@ test "the steps uphill are those of a hint that knew who had the bucket" {
     "Dorrit on level 1: go aquarium, search wall, search floor, go scullery, search floor, search pool",
   ]
 
-  expect uphill_steps(hints_after(mystery.deal(:spring, 8), whole_first_chamber)) == [
+  hopeless = hints_after(mystery.deal(:spring, 8), whole_first_chamber)
+  everyone = "Agatha, Barnaby, Cosmo, Dorrit, Edgar, Fenna, Gus or Hester"
+  expect hopeless[hopeless.size - 1][0].ends_with("gamble. So far, the picker could be {everyone}.")
+  expect uphill_steps(hopeless) == [
     "Agatha on level 4: go laundry, search wall, search pool",
     "Edgar on level 4: go sauna, search floor, search pool",
     "Barnaby on level 3: go alley, search pool, go scullery, search pool, search floor",
-    "Agatha on level 2: go pantry, search wall, go gullet, search wall, search floor, go parlour, search wall",
-    "Dorrit on level 2: search pool",
-    "Agatha on level 1: go boudoir, search wall, go aquarium, search wall, search floor, search pool",
   ]
 }
 
@@ -332,22 +332,26 @@ fn has_news_in_reach(dealt: Mystery, descent: Descent, chamber: Int) -> Bool {
 }
 
 // Finds the lowest level with someone open and news in reach, and its first open person, by trying
-// every way that each level could have gone.
+// every way that each level could have gone. There's nobody to follow if there are no more suspects
+// than people who may have carried the bucket out of that level.
 fn whom_to_follow(dealt: Mystery, descent: Descent) -> (Int, Gatherer)? {
   var carriers: List<Gatherer> = [descent.evidence.bringer]
+  var followed: (Int, Gatherer)? = none, carriers_out = 0
   for level in reverse 0..dealt.cave.tide.levels {
     row = dealt.cave.row(level)
     ways = castings(dealt.party, row, descent.evidence.clues)
     sources = carriers.map(who => Set.of(ways.map(casting => swapped(casting, who))))
-    if sources.find_where(people => people.size > 1) is some(at)
+    if followed is none
+        and sources.find_where(people => people.size > 1) is some(at)
         and row.any(n => has_news_in_reach(dealt, descent, n)) {
-      return (level, carriers[at])
+      followed = (level, carriers[at])
+      carriers_out = carriers.size
     }
 
     carriers = Gatherer.all.filter(who => sources.any(people => people.has(who)))
   }
 
-  none
+  if carriers.size > carriers_out { followed } else { none }
 }
 
 test "past a lost level, a hint follows the first open person on the lowest level in reach" (
