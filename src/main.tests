@@ -357,6 +357,37 @@ test "a picture doesn't wait for a spoiled spot" with scenarios {
   })
 }
 
+fn unsettled(room: Str, pairs: Str) -> Text {
+  """
+    The {room} has no more to show, and your clues don't settle who fell there.
+    It could be {pairs}.
+    """
+}
+
+test "a chamber with no more to show lists the pairs that fit, whichever is true" with scenarios {
+  with_game(() => {
+    expect pictures_in("--tide spring --case 3", "down, go sauna, s f, picture, s p, picture, quit")
+      == [
+        "You can't picture the Sauna yet.",
+        unsettled("Sauna", "Barnaby with Gus, or Dorrit with Edgar"),
+      ]
+    expect pictures_in("--tide neap --case 47", "down, search wall, search floor, picture, give up")
+      == [unsettled("Gullet", "Barnaby with Ivo, or Cosmo with Hester")]
+  })
+}
+
+test "a list of pairs becomes a picture once another chamber settles it" with scenarios {
+  with_game(() => {
+    lines = "down, s f, s p, picture, right, s w, s f, s p, picture sauna, quit"
+    sauna = """
+      In the Sauna, Agatha runs into Edgar. They sit down hard in the warm spring,
+      and stay a little longer than they need to.
+      """
+    expect pictures_in("--tide ordinary --case 1", lines)
+      == [unsettled("Sauna", "Agatha with Edgar, or Gus with Hester"), sauna]
+  })
+}
+
 test "picture asks where, unless it's given one chamber of this cave" with scenarios {
   with_game(() => {
     lines = """
