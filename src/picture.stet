@@ -26,6 +26,9 @@ fn chamber_meant(named: Room?, descent: Descent) -> Int? {
 }
 
 fn pictured(evidence: Evidence, chamber: Int) -> Collision? {
+  // The player is told "yet" just when the chamber has a spot left to search.
+  claim (result is none) == not is_searched(evidence, chamber)
+
   // A picture waits for the searches, and then only for the clues to settle who fell.
   claim result == if is_searched(evidence, chamber) { evidence.who_fell(chamber) } else { none }
 
