@@ -1,10 +1,7 @@
 # Notes
 
 ## Open questions
-- What should `picture` say when a chamber is fully searched, but the clues still fit two pairs? That
-  can happen where a spot is spoiled. In `--case 1`, the Sauna's floor and pool fit Agatha with Edgar,
-  or Gus with Hester. The ticket for `picture` asks for the true pair, but naming them would break
-  rule 3. So for now it says "You can't picture the Sauna yet." until other clues settle who fell.
+None.
 
 ## Rules that must always hold
 1. Exactly one person fits the evidence, and it's the person who filled the bucket.
@@ -31,6 +28,8 @@
 13. My jots are only opinions: they change no clue, hint, verdict or star.
 14. Picturing is free. It takes no time, and changes no clue, jot, hint or star.
 15. A picture agrees with the replay: the same two people, and the same landing.
+16. A picture never says that a pair fell unless my clues have settled it. The pairs that it lists
+    include the true one, and neither they nor their order tell me more than my clues do.
 
 ## Other rules
 - A tide and a case number give the same case in every version of the game that keeps rule 2.
@@ -66,7 +65,7 @@
   pool. A spoiled spot never counts. With none, the level "needed at least two more searches".
 - Every `hint` forfeits the third star, even at the hole, once hauled out or once the case is solved.
   A line that isn't understood, such as `hint me`, doesn't. Par isn't told until the debrief.
-- Whether the clues settle a picture's pair goes by the clues and the opening's rules alone, as for a jot.
+- Which pairs fit a picture goes by the clues and the opening's rules alone, as for a jot.
 - `picture` skips words such as "the", as every command does. So `picture the` is `picture` alone, and
   doesn't name the Theatre, though `picture th` does.
 - A name that's cut short has to have one meaning, or the game asks again for free.

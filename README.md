@@ -56,8 +56,9 @@ does the same for the Armoury from anywhere, even once it has flooded or you're 
 nothing of the bucket.
 
 First you have to search every spot there that isn't spoiled. A picture never tells you more than
-your clues do, so if a spoiled spot leaves two pairs who could have fallen there, it also waits until
-clues from the rest of that level rule one out. In a few cases, no clue ever does.
+your clues do, so if a spoiled spot leaves more than one pair who could have fallen there, it says
+that the chamber has no more to show, and lists those pairs in the cast's order. You get the picture
+once clues from the rest of that level leave just one. In a few cases, no clue ever does.
 
 ## The trail
 `trail 3 gus` jots that Gus carried the bucket into level 3, in place of any earlier jot there. You
@@ -114,9 +115,9 @@ short of the words on the screen. They don't rule out a crash or a hang.
   doesn't end the game.
 - A jot that's judged proved is true, one that's ruled out is false, and two that clash aren't both
   true. Only you change a jot.
-- Picturing takes no time, and changes no clue, jot, hint or star. A chamber is never pictured
-  until you've searched all its unspoiled spots. The two in a picture really fell there, and no other
-  pair fits your clues.
+- Picturing takes no time, and changes no clue, jot, hint or star. It says "yet" just when the chamber
+  has an unspoiled spot that you haven't searched. The two in a picture really fell there, and no other
+  pair fits your clues. A list of pairs leaves out none that fits your clues, so it has the true one.
 - Only a win earns a star, and you only get a second if nobody else fits your clues. With those two,
   you get the third just when you never asked for a hint, and the fourth just when you weren't hauled
   out and are within par.
@@ -125,7 +126,7 @@ short of the words on the screen. They don't rule out a crash or a hang.
 - Your jots change no clue, no star and no win or loss, nor any reply but the trail and the one that
   ends the case.
 - Until you name someone or give up, no reply gives away more of what happened than the opening and
-  your own clues do. That includes hints, the trail and pictures.
+  your own clues do. That includes hints, the trail, pictures, and a list of pairs and its order.
 
 src/rules.stet has the rules of a move, a search and a wait, as the proofs read them.
 
@@ -145,8 +146,9 @@ proves that the hints' choices are the best ones, and another sensible route can
 - That every suspect really does fit, against a brute-force model.
 - That a jot is called proved, ruled out or clashing whenever it should be, and the debrief's counts
   and its one more search, against a brute-force model.
-- That a searched chamber is pictured whenever only one pair fits, against a brute-force model, that
-  it's the chamber you meant, and that the words have the replay's two people and its landing.
+- That a searched chamber is pictured whenever only one pair fits, and that otherwise every pair listed
+  does fit and they're in the cast's order, against a brute-force model. Also that it's the chamber you
+  meant, and that the words have the replay's two people and its landing.
 - That par is no more than the slowest way of following the hints, against playing every route, and
   that any route which leaves just the picker counts as proof.
 - That jots change nothing in the last reply but their own column.

@@ -61,18 +61,17 @@ fn collisions_among(party: [Gatherer]) -> List<Collision> {
   }))
 }
 
-// Returns the two who fell in a chamber, or none if the clues allow more than one pair. Nobody
-// collides twice on a level, so the clues of its other chambers count too.
-pub fn Evidence.who_fell(self, chamber: Int) -> Collision? {
-  // The pair is the same in every evening that fits, so it's true, and it's nothing new.
+// Returns every pair who could have fallen in a chamber, in the party's order. Nobody collides
+// twice on a level, so the clues of its other chambers count too.
+pub fn Evidence.possible_pairs(self, chamber: Int) -> List<Collision> {
+  // No evening that fits is left out, so the true pair is there, and the list is nothing new.
   claim every evening: Evening {
-    if @fits(evening) and result is some(pair) { pair == evening.collisions[chamber] }
+    if @fits(evening) { result.has(evening.collisions[chamber]) }
   }
 
   level = @cave.chambers[chamber].level
   others = @cave.numbers().filter(n => n != chamber and @cave.chambers[n].level == level)
-  pairs = @explanations(chamber).filter(pair => @can_explain(others, [pair]))
-  if pairs.size == 1 { pairs[0] } else { none }
+  @explanations(chamber).filter(pair => @can_explain(others, [pair]))
 }
 
 // Says whether these chambers can each be given a pair that fits its marks, with nobody used twice

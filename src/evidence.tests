@@ -80,21 +80,21 @@ test "two spots can fit two pairs, until the third or another chamber rules one 
   // The Library's floor and pool fit Agatha with Edgar, or Gus with Hester.
   party = no_clues().party + [:gus]
   searches: List<(Int, Spot)> = [(0, :floor), (0, :pool)]
-  expect Evidence { ..after_searching(searches), party }.who_fell(0) is none
+  expect Evidence { ..after_searching(searches), party }.possible_pairs(0)
+    == [Collision(:agatha, :edgar), Collision(:gus, :hester)]
 
   // The Chapel's wall shows a saucepan, so Gus or Hester was there.
   wall = (each(0, 1), Spot.wall)
-  expect Evidence { ..after_searching(searches + [wall]), party }.who_fell(0)
-    == Collision(:agatha, :edgar)
+  expect Evidence { ..after_searching(searches + [wall]), party }.possible_pairs(0)
+    == [Collision(:agatha, :edgar)]
 }
 
-test "who fell is known just when every casting of the level agrees" {
+test "the possible pairs are those in some casting of the level, in the cast's order" {
   set_time_limit(120s)
   number = each(1..=3)
   dealt = mystery.deal(each(Tide.all), number)
   end = wanderings(dealt, number).last() else panic("a trip has a start")
   for chamber in dealt.cave.numbers() {
-    pairs = pairs_that_fit(end.evidence, chamber)
-    expect end.evidence.who_fell(chamber) == if pairs is [only] { only } else { none }
+    expect end.evidence.possible_pairs(chamber) == pairs_that_fit(end.evidence, chamber)
   }
 }

@@ -345,7 +345,9 @@ test "a searched chamber that fits two pairs isn't pictured until another rules 
   var game = Game(mystery.deal(:ordinary, 1))
   expect game.enter("down, search floor, search pool, think agatha").ends_with("maybe, with Edgar")
   expect game.enter("think gus").ends_with("maybe, with Hester")
-  expect game.enter("picture") == "You can't picture the Sauna yet."
+  expect game.enter("picture")
+    == "The Sauna has no more to show, and your clues don't settle who fell there. "
+      + "It could be Agatha with Edgar, or Gus with Hester."
 
   // Two of the three saucepans were in the Nursery, so Gus and Hester weren't both in the Sauna.
   expect game.enter("go nursery, search wall, picture sauna")

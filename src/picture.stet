@@ -7,14 +7,24 @@ import ./evidence { Evidence }
 import ./pratfalls
 import ./rooms { Room }
 
+type Picture = not_yet | unsettled(List<Collision>) | settled(Collision)
+
 // Pictures the room that's named, or else the one where the player stands. Returns none if that
 // isn't a chamber of this cave.
 pub fn tell(named: Room?, descent: Descent) -> Text? {
   chamber = try chamber_meant(named, descent)
   room = descent.evidence.cave.chambers[chamber].room
-  fallen = pictured(descent.evidence, chamber) else return "You can't picture the {room.title} yet."
-  "In the {room.title}, {fallen.first.title} runs into {fallen.second.title}. "
-    + pratfalls.landing(room)
+  match pictured(descent.evidence, chamber) {
+    :not_yet => "You can't picture the {room.title} yet."
+    :unsettled(pairs) => {
+      listed = pairs.map(pair => "{pair.first.title} with {pair.second.title}").join(", or ")
+      "The {room.title} has no more to show, and your clues don't settle who fell there. "
+        + "It could be {listed}."
+    }
+    :settled(fallen) =>
+      "In the {room.title}, {fallen.first.title} runs into {fallen.second.title}. "
+        + pratfalls.landing(room)
+  }
 }
 
 fn chamber_meant(named: Room?, descent: Descent) -> Int? {
@@ -25,23 +35,34 @@ fn chamber_meant(named: Room?, descent: Descent) -> Int? {
   if descent.whereabouts is :inside(here) { here } else { none }
 }
 
-fn pictured(evidence: Evidence, chamber: Int) -> Collision? {
+fn pictured(evidence: Evidence, chamber: Int) -> Picture {
   // The player is told "yet" just when the chamber has a spot left to search.
-  claim (result is none) == not is_searched(evidence, chamber)
+  claim (result is :not_yet) == not is_searched(evidence, chamber)
 
-  // A picture waits for the searches, and then only for the clues to settle who fell.
-  claim result == if is_searched(evidence, chamber) { evidence.who_fell(chamber) } else { none }
+  // After that, a picture only waits for the clues to settle who fell.
+  claim if result is :unsettled(listed) {
+    listed == evidence.possible_pairs(chamber) and listed.size != 1
+  }
 
   // It never names the wrong people, and never rules out an evening that the clues allow.
   claim every evening: Evening {
-    if evidence.fits(evening) and result is some(fallen) { fallen == evening.collisions[chamber] }
+    if evidence.fits(evening) {
+      match result {
+        :not_yet => true
+        :unsettled(listed) => listed.has(evening.collisions[chamber])
+        :settled(fallen) => fallen == evening.collisions[chamber]
+      }
+    }
   }
 
   spoiled = evidence.cave.chambers[chamber].room.spoiled
-  if Spot.all.any(spot => spoiled != spot and evidence.marks(chamber, spot) is none) { return none }
+  if Spot.all.any(spot => spoiled != spot and evidence.marks(chamber, spot) is none) {
+    return :not_yet
+  }
 
   // With a spot spoiled, the other two can still fit two pairs. Saying which would be a free clue.
-  evidence.who_fell(chamber)
+  pairs = evidence.possible_pairs(chamber)
+  if pairs is [only] { :settled(only) } else { :unsettled(pairs) }
 }
 
 spec fn is_searched(evidence: Evidence, chamber: Int) -> Bool {

@@ -8,7 +8,7 @@ import ./samples { after, no_clues, pairs_that_fit, true_note }
 
 test "a picture waits for every spot, even if the pair is already plain" {
   actions: List<descent.Action> = [:climb_down, :search(:pool), :search(:wall)]
-  expect after(actions).evidence.who_fell(3) is not none
+  expect after(actions).evidence.possible_pairs(3).size == 1
   expect tell(none, after(actions)) == "You can't picture the Ballroom yet."
   expect tell(none, after(actions + [:search(:floor)]))
     == "In the Ballroom, Cosmo runs into Edgar. They waltz three full turns, dip, and sit down hard."
@@ -21,11 +21,12 @@ test "three spots are always enough, whoever fell" {
   first = each(Gatherer.all[..Gatherer.all.size - 1])
   fallen = Collision(first, each(Gatherer.all[Int(first) + 1..]))
   clues = Spot.all.map(spot => Clue { chamber: 0, spot, marks: fallen.marks(spot) })
-  expect pictured(Evidence { ..no_clues(), party: Gatherer.all.list(), clues }, 0) == fallen
+  expect pictured(Evidence { ..no_clues(), party: Gatherer.all.list(), clues }, 0)
+    == :settled(fallen)
 }
 
 // The clues come in any order, and there are more of them than the tide would allow.
-test "a chamber is pictured as in the replay, just when it's searched and only one pair fits" {
+test "a searched chamber is pictured as in the replay if one pair fits, and else lists the pairs" {
   set_time_limit(120s)
   number = each(1..=4)
   dealt = mystery.deal(each(Tide.all), number)
@@ -47,13 +48,24 @@ test "a chamber is pictured as in the replay, just when it's searched and only o
       room = cave.chambers[n].room
       told = tell(room, player) else panic("the room is in this cave")
       is_searched = Spot.all.all(place => true_note(dealt, player, n, place) != "not searched")
-      if is_searched and pairs_that_fit(evidence, n).size == 1 {
+      if not is_searched {
+        expect told == "You can't picture the {room.title} yet."
+        continue
+      }
+
+      pairs = pairs_that_fit(evidence, n)
+      if pairs.size == 1 {
         names = Gatherer.all.map(who => who.title).filter(name => scenes[n].contains(name))
         landing = pratfalls.landing(room)
         expect told == "In the {room.title}, {names.join(" runs into ")}. {landing}"
         expect scenes[n].ends_with(landing) and not told.contains("bucket")
       } else {
-        expect told == "You can't picture the {room.title} yet."
+        (reason, some(listed)) = told.cut_text(" It could be ") else panic("the pairs are listed")
+        expect reason
+          == "The {room.title} has no more to show, and your clues don't settle who fell there."
+        expect listed
+          == pairs.map(pair => "{pair.first.title} with {pair.second.title}").join(", or ") + "."
+        expect pairs.has(dealt.evening.collisions[n])
       }
     }
   }

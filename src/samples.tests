@@ -97,12 +97,15 @@ pub fn castings(party: [Gatherer], chambers: [Int], clues: [Clue]) -> List<List<
   found
 }
 
-// Returns every pair who could have fallen in a chamber, by trying every casting of its level.
+// Returns every pair who could have fallen in a chamber, by trying every casting of its level. They
+// come in the cast's order, by first person and then second.
 pub fn pairs_that_fit(evidence: Evidence, chamber: Int) -> List<Collision> {
   row = evidence.cave.row(evidence.cave.chambers[chamber].level)
   at = row.find(chamber) else panic("a chamber is on its own level")
   ways = castings(evidence.party, row, evidence.clues)
-  Set.of(ways.map(casting => Collision(casting[2 * at], casting[2 * at + 1]))).keys()
+  Set.of(ways.map(casting => Collision(casting[2 * at], casting[2 * at + 1])))
+    .keys()
+    .sorted_by(pair => (Int(pair.first), Int(pair.second)))
 }
 
 // Returns every journey that the bucket could have made, by trying every casting of every level. A
