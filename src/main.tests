@@ -1,5 +1,5 @@
 // These tests run the real main on a simulated machine.
-import server/scenarios { run_command }
+import server/scenarios { becomes_true, run_command, start_command }
 import ./replay
 
 fn with_game(session: fn()) { scenarios.run(main, autostart: false, session) }
@@ -10,6 +10,17 @@ test "a fresh case says how to play it again" with scenarios {
     last_line = first.stdout.lines().last() else panic("the game prints something")
     options = last_line.trim_prefix("To play this case again: ")
     expect run_command(options, input: "down\nsearch wall\ngive up\n") == first
+  })
+}
+
+test "Ctrl-C doesn't lose a fresh case" with scenarios {
+  with_game(() => {
+    fresh = start_command("", has_terminal: each(true, false))
+    fresh.type_text("down\n")
+    expect becomes_true(1s, () => fresh.stdout().contains("has 10 minutes left"))
+    fresh.signal(:int)
+    expect fresh.wait_for_exit(1s) is not none
+    expect fresh.stdout().starts_with("A fresh case: --tide ordinary --case ")
   })
 }
 
