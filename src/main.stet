@@ -20,6 +20,13 @@ data Options {
 Options is cli.Cli { tide as "--tide", number as "--case N" }
 
 fn main() -> u8 {
+  // However a game ends, the player can replay it: before it starts, they've either given its
+  // options or been told them.
+  claim before play(tide, played) {
+    (any cli.read<Options> returned given { given.tide == tide and given.number == played })
+      or io.printed() == "A fresh case: --tide {tide.name} --case {played}\n\n".bytes
+  }
+
   options = cli.read<Options>("bucket") catch e { return cli.report(e) }
   number = options.number else (1 + Random.below(fresh_cases))
   play(options.tide, number) catch e { return io.report(1, "bucket: {e}") }
