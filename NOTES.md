@@ -30,6 +30,7 @@ None.
 15. A picture agrees with the replay: the same two people, and the same landing.
 16. A picture never says that a pair fell unless my clues have settled it. The pairs that it lists
     include the true one, and neither they nor their order tell me more than my clues do.
+17. A fresh game's first line gives the options that replay it.
 
 ## Other rules
 - A tide and a case number give the same case in every version of the game that keeps rule 2.

@@ -11,6 +11,9 @@ Climb down, read the wreckage, and trace the bucket back uphill before the tide 
     tmp/main --tide neap              # gentler; spring is harder
     tmp/main --case 42                # the same case every time
 
+A fresh game's first line gives the options that replay it, as in
+`A fresh case: --tide ordinary --case 4711`.
+
 | Tide | Gatherers | Chambers | A chamber floods every |
 |-|-|-|-|
 | `neap` | 5 | 3 levels of 2 | 6 minutes |
@@ -93,8 +96,10 @@ Paddler, Chief Winkler and Grand Inspector of Buckets.
 The hints come from a built-in detective, who knows only what you know. A toss-up is where it finds
 two of a chamber's spots equally good to search.
 
-**Proved.** The proofs start from a command that has been understood, and all but the last two stop
-short of the words on the screen. They don't rule out a crash or a hang.
+**Proved.** The proofs start from a command that has been understood, and all but the first and the
+last two stop short of the words on the screen. They don't rule out a crash or a hang.
+- Unless you gave the case's number, a first line with the tide and number that will be played is
+  printed before the game starts.
 - A game starts at the hole, with nothing found, in the case that it was given.
 - What really happened fits the evidence, from the deal and after every command. Nobody collides
   twice on a level, a collision swaps just the buckets of the two who fell, and two buckets never end
@@ -140,6 +145,8 @@ proves that the hints' choices are the best ones, and another sensible route can
 **Only tested:**
 - That dealing and working out par end quickly and without a crash, and that a number keeps
   giving the same case (about 200 on each tide are pinned).
+- That the options in a fresh game's first line print just the rest of that game, and that Ctrl-C
+  doesn't lose the line.
 - That the detective notices every toss-up, and that no case is thrown back for one that it would win.
 - The numbers of gatherers and chambers above, that below the top level there's always a dry way
   out, and that the bucket changes hands on nearly every level.

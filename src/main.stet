@@ -29,6 +29,10 @@ fn main() -> u8 {
 
   options = cli.read<Options>("bucket") catch e { return cli.report(e) }
   number = options.number else (1 + Random.below(fresh_cases))
+  if options.number is none {
+    Console.print("A fresh case: {options_for(options.tide, number)}\n")
+  }
+
   play(options.tide, number) catch e { return io.report(1, "bucket: {e}") }
   0
 }
@@ -47,7 +51,9 @@ fn play(tide: Tide, number: Int) {
     say(game.respond(typed))
   }
 
-  Console.print("To play this case again: --tide {tide.name} --case {number}")
+  Console.print("To play this case again: {options_for(tide, number)}")
 }
+
+fn options_for(tide: Tide, number: Int) -> Text { "--tide {tide.name} --case {number}" }
 
 fn say(paragraphs: [Text]) { Console.print(prose.page(paragraphs) + "\n") }

@@ -4,12 +4,15 @@ import ./replay
 
 fn with_game(session: fn()) { scenarios.run(main, autostart: false, session) }
 
-test "a fresh case says how to play it again" with scenarios {
+test "a fresh case says how to play it again, in its first line and its last" with scenarios {
   with_game(() => {
-    first = run_command("--tide neap", input: "down\nsearch wall\ngive up\n")
-    last_line = first.stdout.lines().last() else panic("the game prints something")
-    options = last_line.trim_prefix("To play this case again: ")
-    expect run_command(options, input: "down\nsearch wall\ngive up\n") == first
+    input = "down\nsearch wall\ngive up\n"
+    fresh = run_command(each("", "--tide neap", "--tide spring"), input: input)
+    (first_line, some(rest)) = fresh.stdout.cut_text("\n\n") else panic("the game has paragraphs")
+    options = first_line.trim_prefix("A fresh case: ")
+    expect run_command(options, input: input) == scenarios.CommandResult { ..fresh, stdout: rest }
+    expect rest.starts_with("WHOSE BUCKET IS THIS\n")
+    expect rest.ends_with("\nTo play this case again: {options}\n")
   })
 }
 
