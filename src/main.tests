@@ -459,3 +459,39 @@ test "picturing forfeits no star" with scenarios {
     expect debrief_after("--tide neap --case 3", lines).contains("4 stars out of 4")
   })
 }
+
+test "go the and picture the mean the Theatre" with scenarios {
+  with_game(() => {
+    lines = "down, go to the, go the, s w, s f, s p, left, picture the, picture, quit"
+    theatre = """
+      In the Theatre, Barnaby runs into Dorrit. They sit down hard, centre stage.
+      The anemones go wild.
+      """
+    expect pictures_in("--case 1", lines) == [theatre, "You can't picture the Boudoir yet."]
+
+    replies = replies_to("--case 1", ["down", "go to the", "go the"])
+    expect replies[1].starts_with("Go where?") and replies[2].starts_with("THE THEATRE")
+  })
+}
+
+test "picture the sauna still means the Sauna" with scenarios {
+  with_game(() => {
+    lines = "down, s f, s p, {"wait, ".repeat(7)}picture the sauna, picture the, quit"
+    expect pictures_in("--case 1", lines) == [
+      unsettled("Sauna", "Agatha with Edgar, or Gus with Hester"),
+      "You can't picture the Theatre yet.",
+    ]
+  })
+}
+
+test "in a cave with no Theatre, go the and picture the ask where for free" with scenarios {
+  with_game(() => {
+    replies = replies_to("--tide neap --case 6", ["down", "go the", "picture the", "picture"])
+    status = "\n\n[The Ballroom has 10 minutes left."
+    expect replies[1..4] == [
+      "Go where? Say UP, DOWN, LEFT or RIGHT, or GO and the name of a chamber.{status}",
+      "{picture_where}{status}",
+      "You can't picture the Ballroom yet.{status}",
+    ]
+  })
+}
