@@ -42,7 +42,7 @@ test "asking and thinking" {
 }
 
 test "picturing" {
-  expect typed(each("picture", "Picture, please!", "picture the")) == :consult(:picture(none))
+  expect typed(each("picture", "Picture, please!")) == :consult(:picture(none))
   expect typed(each("picture pantry", "PICTURE THE PANTRY!", "picture pa"))
     == :consult(:picture(:pantry))
   rest = each("p", "sauna", "edgar", "up", "wall", "pantries", "pantry chapel", "é")
@@ -54,9 +54,7 @@ test "a chamber's name is cut short after picture just as after go" {
   evidence = everything()
   for size in 1..=room.name.size {
     start = room.name[..size]
-    meant: Question = if start == "the" {
-      :picture(none)  // "The" is skipped as a word of its own, here as after go.
-    } else if parse("go {start}", evidence) is :go_to(_) {
+    meant: Question = if parse("go {start}", evidence) is :go_to(_) {
       :picture(room)
     } else {
       :unclear(:which_chamber)
@@ -193,10 +191,24 @@ test "one letter never names a chamber, and two or more do" {
   room = each(Room.all)
   expect parse("go {room.name[..1]}", cave_of(room)) == :consult(:unclear(:which_way))
   for size in 2..=room.name.size {
-    // "The" is skipped as a word of its own, though the Theatre starts with it.
     start = room.name[..size]
-    meant: Command = if start == "the" { :consult(:unclear(:which_way)) } else { :go_to(0) }
-    expect parse("go {start}", cave_of(room)) == meant
+    for verb in ["go", "walk", "climb", "move"] {
+      expect parse("{verb} {start}", cave_of(room)) == :go_to(0)
+    }
+
+    expect parse("picture {start}", cave_of(room)) == :consult(:picture(room))
+  }
+}
+
+test "no start of a person's or a spot's name is skipped as filler" {
+  for who in Gatherer.all {
+    for size in 1..=who.name.size {
+      expect parse("think {who.name[..size]}", everything()) == :consult(:think(who))
+    }
+  }
+
+  for spot in Spot.all {
+    for size in 1..=spot.name.size { expect typed("search {spot.name[..size]}") == :search(spot) }
   }
 }
 
