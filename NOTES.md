@@ -67,8 +67,8 @@ None.
 - Every `hint` forfeits the third star, even at the hole, once hauled out or once the case is solved.
   A line that isn't understood, such as `hint me`, doesn't. Par isn't told until the debrief.
 - Which pairs fit a picture goes by the clues and the opening's rules alone, as for a jot.
-- `picture` skips words such as "the", as every command does. So `picture the` is `picture` alone, and
-  doesn't name the Theatre, though `picture th` does.
+- Only the words after the verb decide whether `the` is alone, and punctuation doesn't count. So
+  `please go the!` means the Theatre, but `go the please` asks where, and `picture at the` is `picture`.
 - A name that's cut short has to have one meaning, or the game asks again for free.
 - An empty line is `look`. `exit` and the end of the input are `quit`, which doesn't ask first.
   Winning, losing and quitting all exit with 0.

@@ -51,7 +51,8 @@ shorten the list. But a hint may still lead on when nothing in reach will shorte
 | `quit` | leave without the answer | |
 
 Names can be cut short, as in `s w`, `t c` and `go arm`, except after `name`. A chamber needs at
-least two letters.
+least two letters. `the` is skipped, as in `go to the sauna`, unless it's the only word after `go` or
+`picture`, where it's short for the Theatre.
 
 ## Picturing a collision
 `picture` tells who ran into whom in the chamber where you stand, and how they landed. `picture arm`

@@ -40,26 +40,33 @@ pub type Muddle =
 
 const filler: List<Text> = ["the", "to", "at", "about", "in", "please"]
 
+fn is_filler(word: Str) -> Bool { filler.any(skipped => skipped == word) }
+
 // `evidence` supplies the names of this case's chambers and gatherers.
 pub fn parse(line: Str, evidence: Evidence) -> Command {
   lowered = line.lower_ascii()
-  words = lowered.words()
-    .map(word => word.trim_chars(punctuation))
-    .filter(word => not word.is_empty() and not filler.any(skipped => skipped == word))
-  verb =
-    words.first() else return :consult(if line.is_blank() { :look } else { :unclear(:unknown) })
-  noun = words[1..].join(" ")
+  all_words =
+    lowered.words().map(word => word.trim_chars(punctuation)).filter(word => not word.is_empty())
+  verb_at = all_words.find_where(word => not is_filler(word))
+    else return :consult(if line.is_blank() { :look } else { :unclear(:unknown) })
+  (verb, rest) = (all_words[verb_at], all_words[verb_at + 1..])
+  words = rest.filter(word => not is_filler(word))
+  noun = words.join(" ")
+
+  // Where a chamber is wanted, "the" by itself is the Theatre cut short.
+  place: Str = if rest is ["the"] { "the" } else { noun }
 
   match verb {
-    "go" | "walk" | "climb" | "move" => movement(noun, evidence) else :consult(:unclear(:which_way))
+    "go" | "walk" | "climb" | "move" =>
+      movement(place, evidence) else :consult(:unclear(:which_way))
     "search" | "s" | "examine" | "x" => search(noun)
     "look" | "l" => if noun.is_empty() or noun == "around" { :consult(:look) } else { search(noun) }
     "ask" | "talk" => about_someone(noun, evidence, who => :ask(who))
     "think" | "t" => about_someone(noun, evidence, who => :think(who))
-    "picture" if noun.is_empty() => :consult(:picture(none))
-    "picture" => picturing(noun, evidence)
+    "picture" if place.is_empty() => :consult(:picture(none))
+    "picture" => picturing(place, evidence)
     "trail" if noun.is_empty() => :consult(:trail)
-    "trail" => jot(words[1..], evidence) else :consult(:unclear(:which_jot))
+    "trail" => jot(words, evidence) else :consult(:unclear(:which_jot))
     "name" | "accuse" => accusation(noun, evidence)
     "give" if noun == "up" => :give_up
     else => {

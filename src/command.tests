@@ -64,6 +64,30 @@ test "a chamber's name is cut short after picture just as after go" {
   }
 }
 
+test "a lone the after go or picture does what th does, whatever chambers there are" {
+  evidence = cave_of(each(Room.all))
+  for verb in ["go", "walk", "climb", "move", "picture", "Please go,"] {
+    for word in ["the", "THE!", "the ..."] {
+      expect parse("{verb} {word}", evidence) == parse("{verb} th", evidence)
+    }
+  }
+}
+
+test "everywhere else, the is skipped" {
+  evidence = everything()
+  for rest in ["to the", "the the", "the please"] {
+    expect parse("go {rest}", evidence) == :consult(:unclear(:which_way))
+    expect parse("picture {rest}", evidence) == :consult(:picture(none))
+  }
+
+  for verb in ["look", "search", "think", "ask", "trail", "name", "wait", "up", "hint"] {
+    expect parse("{verb} the", evidence) == parse(verb, evidence)
+  }
+
+  expect parse("the picture", evidence) == :consult(:picture(none))
+  expect parse("the", evidence) == :consult(:unclear(:unknown))
+}
+
 test "a jot takes a level of this cave, and then one of the party or clear" {
   expect typed(each("trail", "Trail?")) == :consult(:trail)
   expect typed(each("trail 2 edgar", "trail 2 e", "TRAIL 2, Edg.")) == :jot(1, :edgar)
