@@ -40,6 +40,7 @@ fn pictured(evidence: Evidence, chamber: Int) -> Picture {
   claim (result is :not_yet) == not is_searched(evidence, chamber)
 
   // After that, a picture only waits for the clues to settle who fell.
+  claim if result is :settled(fallen) { evidence.possible_pairs(chamber) == [fallen] }
   claim if result is :unsettled(listed) {
     listed == evidence.possible_pairs(chamber) and listed.size != 1
   }
