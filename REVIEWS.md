@@ -1,4 +1,6 @@
 # Reviews
+The owner has decided all five items below. That the hints can lose a case after a wasted minute isn't
+a fault, and stays. The other four are fixed.
 
 ## 2027-01-06, after `picture` was added
 **No bug found.**
