@@ -299,6 +299,18 @@ test "a hint only says to gamble when no clues in reach could shorten the list" 
   expect fewest_suspects_in_reach(dealt, end) == suspects.size
 }
 
+// The test above only has time for a few drawn trips, so this tries many more.
+test "the first gamble of an aimless trip is never too early" {
+  set_time_limit(120s)
+  (tide, count) = each((Tide.neap, 60), (Tide.ordinary, 10), (Tide.spring, 3))
+  for number in 1..=count {
+    dealt = mystery.deal(tide, number)
+    states = wanderings(dealt, number)
+    stuck = states.first_where(descent => hint(descent)[0].contains("gamble")) else continue
+    expect fewest_suspects_in_reach(dealt, stuck) == stuck.evidence.suspects().size
+  }
+}
+
 test "a hint only leads on if knowing all that happened ahead would shorten the list" (
   tide: Tide,
   number: Int,
