@@ -4,6 +4,31 @@ import ./replay
 
 fn with_game(session: fn()) { scenarios.run(main, autostart: false, session) }
 
+// A typed line, its reply, and the status line after that. Once the game is over, the line about
+// playing again takes the place of the status.
+data Turn { typed: Text, reply: Text, status: Text }
+
+// Plays a whole game. The lines are separated by commas or line breaks, and the last has to end it.
+fn turns_of(options: Str, lines: Str) -> List<Turn> {
+  input = lines.replace(", ", "\n")
+  played = run_command(options, input: input)
+  expect played.exit_code == 0 and played.stdout.ends_with("\n")
+
+  typed = input.lines()
+  paragraphs = played.stdout.trim_suffix("\n").split_text("\n\n").list()
+  statuses = List.filled_by(paragraphs.size, at => at).filter(at => is_status(paragraphs[at]))
+  expect statuses.size == typed.size + 1 and statuses.last() == paragraphs.size - 1
+  List.filled_by(typed.size, n => Turn {
+    typed: typed[n],
+    reply: paragraphs[statuses[n] + 1..statuses[n + 1]].join("\n\n"),
+    status: paragraphs[statuses[n + 1]],
+  })
+}
+
+fn is_status(paragraph: Str) -> Bool {
+  paragraph.starts_with("[") or paragraph.starts_with("To play this case again")
+}
+
 test "a fresh case says how to play it again, in its first line and its last" with scenarios {
   with_game(() => {
     input = "down\nsearch wall\ngive up\n"
@@ -80,13 +105,11 @@ test "a bad option is refused" with scenarios {
   })
 }
 
-// Plays the lines, which are separated by commas or line breaks, and returns what's printed from
-// the debrief to the line about playing again.
+// Returns the debrief that these lines end with, less its heading.
 fn debrief_after(options: Str, lines: Str) -> Text {
-  played = run_command(options, input: lines.replace(",", "\n"))
-  expect played.exit_code == 0
-  (_, some(rest)) = played.stdout.cut_text("\n\nHOW YOU DID\n\n") else panic("there's no debrief")
-  rest.trim_suffix("\n\nTo play this case again: {options}\n")
+  ending = turns_of(options, lines).last() else panic("a line was typed")
+  expect ending.status == "To play this case again: {options}"
+  ending.reply.cut_text("\n\nHOW YOU DID\n\n").1 else panic("there's no debrief")
 }
 
 test "a blind guess in case 42 earns one star" with scenarios {
@@ -286,7 +309,7 @@ test "the trail can be kept at the hole, and anything else after it is told the 
     with scenarios {
   with_game(() => {
     form = "Say TRAIL alone, or with a level from 1 to 4 and then a name or CLEAR."
-    turns: List<(Text, Text)> = [
+    script: List<(Text, Text)> = [
       ("trail", trail_with("-")),
       ("trail 3 gus", trail_with("Gus            possible")),
       ("trail 3 i", trail_with("Ivo            possible")),
@@ -299,10 +322,9 @@ test "the trail can be kept at the hole, and anything else after it is told the 
       ("trail 3 clear", trail_with("-")),
       ("trail 3 clear", trail_with("-")),
     ]
-    played = run_command("--case 42", input: turns.map(turn => turn.0).join("\n"))
-    replies = played.stdout.split_text("\n\n[At the hole. The clock starts when you go DOWN.]\n\n")
-      .map(reply => "{reply}")
-    expect replies[1..replies.size - 1] == turns.map(turn => turn.1)
+    status = "[At the hole. The clock starts when you go DOWN.]"
+    turns = turns_of("--case 42", script.map(((typed, _)) => typed).join(", ") + ", quit")
+    expect turns[..script.size] == script.map(((typed, reply)) => Turn { typed, reply, status })
   })
 }
 
@@ -318,27 +340,15 @@ fn trail_with(level_3: Str) -> Text {
     """
 }
 
-// Plays the lines, which are separated by commas or line breaks, and returns the reply to each
-// picture. All else that's printed has to be just as in a game without them.
+// Returns the reply to each picture. Every other turn has to be just as in a game without them.
 fn pictures_in(options: Str, lines: Str) -> List<Text> {
-  typed = lines.replace(", ", "\n").lines().map(line => "{line}")
-  var pictures = List<Text>(), others = List<Text>()
-  for n, reply in replies_to(options, typed) {
-    if is_picture(typed[n]) { pictures.push(reply.cut_text("\n\n[").0) } else { others.push(reply) }
-  }
-
-  expect others == replies_to(options, typed.filter(line => not is_picture(line)))
-  pictures
+  turns = turns_of(options, lines)
+  others = turns.filter(turn => not turn.is_picture())
+  expect others == turns_of(options, others.map(turn => turn.typed).join(", "))
+  turns.filter(turn => turn.is_picture()).map(turn => turn.reply)
 }
 
-fn is_picture(line: Str) -> Bool { line.lower_ascii().starts_with("picture") }
-
-// Each reply comes with the status line that follows it.
-fn replies_to(options: Str, typed: [Text]) -> List<Text> {
-  played = run_command(options, input: typed.join("\n"))
-  expect played.exit_code == 0
-  played.stdout.split_text("]\n\n").map(reply => "{reply}")[1..]
-}
+fn Turn.is_picture(self) -> Bool { @typed.lower_ascii().starts_with("picture") }
 
 const picture_where = "Picture where? Say PICTURE and the name of a chamber."
 
@@ -469,8 +479,8 @@ test "go the and picture the mean the Theatre" with scenarios {
       """
     expect pictures_in("--case 1", lines) == [theatre, "You can't picture the Boudoir yet."]
 
-    replies = replies_to("--case 1", ["down", "go to the", "go the"])
-    expect replies[1].starts_with("Go where?") and replies[2].starts_with("THE THEATRE")
+    turns = turns_of("--case 1", lines)
+    expect turns[1].reply.starts_with("Go where?") and turns[2].reply.starts_with("THE THEATRE")
   })
 }
 
@@ -486,12 +496,12 @@ test "picture the sauna still means the Sauna" with scenarios {
 
 test "in a cave with no Theatre, go the and picture the ask where for free" with scenarios {
   with_game(() => {
-    replies = replies_to("--tide neap --case 6", ["down", "go the", "picture the", "picture"])
-    status = "\n\n[The Ballroom has 10 minutes left."
-    expect replies[1..4] == [
-      "Go where? Say UP, DOWN, LEFT or RIGHT, or GO and the name of a chamber.{status}",
-      "{picture_where}{status}",
-      "You can't picture the Ballroom yet.{status}",
+    turns = turns_of("--tide neap --case 6", "down, go the, picture the, picture, quit")[1..4]
+    expect turns.all(turn => turn.status == "[The Ballroom has 10 minutes left.]")
+    expect turns.map(turn => turn.reply) == [
+      "Go where? Say UP, DOWN, LEFT or RIGHT, or GO and the name of a chamber.",
+      picture_where,
+      "You can't picture the Ballroom yet.",
     ]
   })
 }
