@@ -180,14 +180,14 @@ test "a minute over par loses a star" with scenarios {
   })
 }
 
+const proof_of_neap_case_2 = """
+  down, search floor, go parlour, search floor, search wall, go alley, search wall, go scullery
+  search floor, search pool, go gullet, search floor, search wall, go theatre, search pool
+  """
+
 test "a hint at the hole and being hauled out each lose a star" with scenarios {
   with_game(() => {
-    lines = """
-      hint, down, search floor, go parlour, search floor, search wall, go alley, search wall
-      go scullery, search floor, search pool, go gullet, search floor, search wall, go theatre
-      search pool, wait, wait, wait, wait, wait, wait, wait, wait, wait, wait, wait, wait
-      trail 1 edgar, name agatha
-      """
+    lines = "hint, {proof_of_neap_case_2}, {"wait, ".repeat(12)}trail 1 edgar, name agatha"
     expect debrief_after("--tide neap --case 2", lines) == """
         LEVEL  CARRIED IN BY  SWAPPED IN  YOUR CLUES  YOU JOTTED
         3      Edgar          Parlour     proved it   -
@@ -261,11 +261,7 @@ test "giving up gets a debrief too" with scenarios {
 
 test "the wrong name earns nothing, even with proof" with scenarios {
   with_game(() => {
-    lines = """
-      down, search floor, go parlour, search floor, search wall, go alley, search wall
-      go scullery, search floor, search pool, go gullet, search floor, search wall, go theatre
-      search pool, trail 1 agatha, name cosmo
-      """
+    lines = "{proof_of_neap_case_2}, trail 1 agatha, name cosmo"
     expect debrief_after("--tide neap --case 2", lines) == """
         LEVEL  CARRIED IN BY  SWAPPED IN  YOUR CLUES  YOU JOTTED
         3      Edgar          Parlour     proved it   -
@@ -305,6 +301,8 @@ test "a hint counts after being hauled out" with scenarios {
   })
 }
 
+const at_the_hole = "[At the hole. The clock starts when you go DOWN.]"
+
 test "the trail can be kept at the hole, and anything else after it is told the form"
     with scenarios {
   with_game(() => {
@@ -322,9 +320,9 @@ test "the trail can be kept at the hole, and anything else after it is told the 
       ("trail 3 clear", trail_with("-")),
       ("trail 3 clear", trail_with("-")),
     ]
-    status = "[At the hole. The clock starts when you go DOWN.]"
     turns = turns_of("--case 42", script.map(((typed, _)) => typed).join(", ") + ", quit")
-    expect turns[..script.size] == script.map(((typed, reply)) => Turn { typed, reply, status })
+    expect turns[..script.size]
+      == script.map(((typed, reply)) => Turn { typed, reply, status: at_the_hole })
   })
 }
 
@@ -503,5 +501,339 @@ test "in a cave with no Theatre, go the and picture the ask where for free" with
       picture_where,
       "You can't picture the Ballroom yet.",
     ]
+  })
+}
+
+fn transcript(turns: [Turn]) -> Text {
+  turns.map(turn => "> {turn.typed}\n{turn.reply}").join("\n\n")
+}
+
+test "the help, the cast, the map, the notes and the boasts can be had at the hole" with scenarios {
+  with_game(() => {
+    lines = "help, cast, map, notes, think barnaby, look, ask cosmo, talk to e, quit"
+    turns = turns_of("--tide neap --case 3", lines)
+    expect turns[0].reply == prose.page(story.help(mystery.deal(:neap, 3).briefing()))
+    expect transcript(turns[1..]) == """
+      > cast
+        WHO      HEAD (wall)  FEET (floor)  SNACK (pool)
+        Barnaby  braid        clogs         pickle
+        Cosmo    braid        flippers      toffee
+        Edgar    bobble hat   clogs         toffee
+        Gus      saucepan     one boot      toffee
+        Ivo      saucepan     flippers      pickle
+
+      > map
+        Level 1   Chapel ---------- Parlour
+                  35 min            41 min
+                    |
+        Level 2   Alley ----------- Nursery
+                  29 min            23 min
+                    |
+        Level 3   Theatre --------- Sauna
+                  17 min            11 min
+                                    wall spoiled
+
+      > notes
+      Your notebook is blank. SEARCH something.
+
+      > think barnaby
+      Barnaby: braid, clogs, pickle.
+
+      You have no marks to hold that against yet.
+
+      > look
+      You stand at the hole in the ice. A rope leads down into the dark.
+
+      > ask cosmo
+      Cosmo can hold his breath for six minutes, and it's the only time he isn't
+      explaining. "Mine. You can't reach mussels like those without flippers.
+      Shall I tell you why?"
+
+      > talk to e
+      Edgar has the finest knife hand on the coast, and has been on the same bag
+      of toffee since autumn. "Mmf mmn," he says, with real feeling, pointing at
+      the bucket and then at himself.
+
+      > quit
+      You slip away home. Behind you, the argument goes on.
+      """
+  })
+}
+
+test "the map, the notes and thinking keep up with a trip" with scenarios {
+  with_game(() => {
+    lines = """
+      down, search wall, search floor, left, search pool, go scullery, search floor, wait, wait
+      map, notes, think cosmo, t g, agatha, look, quit
+      """
+    turns = turns_of("--tide ordinary --case 42", lines)
+    expect transcript(turns[9..15]) == """
+      > map
+        Level 1   Aquarium -------- Ballroom -------- Parlour
+                  47 min            42 min            52 min
+                    |                                   |
+        Level 2   Library --------- Cloakroom ------- Bakery
+                  32 min            27 min            37 min
+                                                      floor spoiled
+                    |                 |                 |
+        Level 3   Alley ----------- Laundry --------- Scullery (YOU)
+                  17 min            12 min            22 min
+                                    floor spoiled     wall spoiled
+                    |                 |
+        Level 4   Organ ----------- Sauna ----------- ~Armoury~
+                  7 min             2 min             flooded
+                                    wall spoiled
+
+      > notes
+        LEVEL 4   WALL                FLOOR                POOL
+        Organ     not searched        not searched         not searched
+        Sauna     spoiled             not searched         sandwich + pickle
+        Armoury   braid + bobble hat  clogs + clogs        not searched
+        LEVEL 3   WALL                FLOOR                POOL
+        Alley     not searched        not searched         not searched
+        Laundry   not searched        spoiled              not searched
+        Scullery  spoiled             one boot + one boot  not searched
+
+      > think cosmo
+      Cosmo: braid, flippers, toffee. Taking each chamber by itself:
+
+        Level 4  Armoury    no: the floor shows no flippers
+        Level 4  Sauna      no: the pool shows no toffee
+        Level 3  Scullery   no: the floor shows no flippers
+
+      > t g
+      Gus: saucepan, one boot, toffee. Taking each chamber by itself:
+
+        Level 4  Armoury    no: the wall shows no saucepan
+        Level 4  Sauna      no: the pool shows no toffee
+        Level 3  Scullery   maybe, with Agatha or Dorrit
+
+      > agatha
+      Agatha: braid, one boot, sandwich. Taking each chamber by itself:
+
+        Level 4  Armoury    no: the floor shows no one boot
+        Level 4  Sauna      YES, with Barnaby, Dorrit or Ivo
+        Level 3  Scullery   maybe, with Dorrit or Gus
+
+      > look
+      THE SCULLERY, level 3. Empty shells are stacked like dirty plates. The wall
+      is all barnacles, and takes no dents.
+
+        wall   spoiled
+        floor  one boot + one boot
+        pool   not searched
+        up     to the Bakery (37 min)
+        left   to the Laundry (12 min)
+      """
+  })
+}
+
+test "a move or a search that's refused says why, and is free" with scenarios {
+  with_game(() => {
+    lines = """
+      search wall, wait, go sauna, left, down, go sauna, down, search wall, search floor
+      search floor, up, wait, wait, wait, wait, wait, wait, wait, down, go sauna, quit
+      """
+    turns = turns_of("--tide ordinary --case 1", lines)
+    var refused = List<Turn>(), status = at_the_hole
+    for turn in turns {
+      if turn.status == status { refused.push(turn) }
+      status = turn.status
+    }
+
+    expect transcript(refused) == """
+      > search wall
+      You're still on top of the ice. Type DOWN to take the rope.
+
+      > wait
+      You're still on top of the ice. Type DOWN to take the rope.
+
+      > go sauna
+      You're still on top of the ice. Type DOWN to take the rope.
+
+      > left
+      You stand at the hole in the ice. A rope leads down into the dark.
+
+      > go sauna
+      You're already there.
+
+      > down
+      There's no way down from here, as your lamp shows you just in time.
+
+      > search wall
+      The wall here has kept no marks, so you save your time.
+
+      > search floor
+      You've done the floor already. LOOK shows what you found.
+
+      > down
+      The sea got there first. There's no dry way.
+
+      > go sauna
+      The sea got there first. There's no dry way.
+      """
+  })
+}
+
+test "a line that isn't understood is asked about, and is free" with scenarios {
+  with_game(() => {
+    lines = """
+      down, dance, search, search all, think, ask fenna, name e, name edgar cosmo, hint me, the
+      go the please, picture at the, , give up
+      """
+    turns = turns_of("--tide ordinary --case 42", lines)
+    expect turns[..13].all(turn => turn.status == "[The Armoury has 10 minutes left.]")
+    expect turns[12] == Turn { ..turns[0], typed: "" }
+    expect transcript(turns[1..12]) == """
+      > dance
+      That gets you nowhere, but at least it's free. HELP lists the commands.
+
+      > search
+      One spot at a time: SEARCH WALL, SEARCH FLOOR or SEARCH POOL.
+
+      > search all
+      One spot at a time: SEARCH WALL, SEARCH FLOOR or SEARCH POOL.
+
+      > think
+      Whom do you have in mind? Add a name, or its first letter: Agatha, Barnaby,
+      Cosmo, Dorrit, Edgar, Gus or Ivo.
+
+      > ask fenna
+      Whom do you have in mind? Add a name, or its first letter: Agatha, Barnaby,
+      Cosmo, Dorrit, Edgar, Gus or Ivo.
+
+      > name e
+      You get one try, so give one whole name: Agatha, Barnaby, Cosmo, Dorrit,
+      Edgar, Gus or Ivo.
+
+      > name edgar cosmo
+      You get one try, so give one whole name: Agatha, Barnaby, Cosmo, Dorrit,
+      Edgar, Gus or Ivo.
+
+      > hint me
+      That gets you nowhere, but at least it's free. HELP lists the commands.
+
+      > the
+      That gets you nowhere, but at least it's free. HELP lists the commands.
+
+      > go the please
+      Go where? Say UP, DOWN, LEFT or RIGHT, or GO and the name of a chamber.
+
+      > picture at the
+      You can't picture the Armoury yet.
+      """
+  })
+}
+
+test "short forms do what the long ones do" with scenarios {
+  with_game(() => {
+    short = """
+      d, x f, Look at the POOL., west, wall, east, nursery, please go the!, l, n, c, exit
+      """
+    long = """
+      down, search floor, search pool, left, search wall, right, go nursery, go theatre, look, notes
+      cast, quit
+      """
+    turns = turns_of("--tide ordinary --case 1", short)
+    for n, turn in turns_of("--tide ordinary --case 1", long) {
+      expect turns[n].reply == turn.reply and turns[n].status == turn.status
+    }
+
+    expect transcript(turns[8..10]) == """
+      > l
+      THE THEATRE, level 2. Rows of anemones face a low ledge. They wave politely
+      as you come on.
+
+        wall   not searched
+        floor  not searched
+        pool   not searched
+        left   to the Boudoir (37 min)
+
+      > n
+        LEVEL 4  WALL                   FLOOR             POOL
+        Gullet   bobble hat + saucepan  not searched      spoiled
+        Sauna    spoiled                one boot + clogs  sandwich + toffee
+        Nursery  not searched           not searched      not searched
+      """
+  })
+}
+
+test "someone who is cut off on the top level is hauled out, and can still win" with scenarios {
+  with_game(() => {
+    lines = """
+      down, go parlour, up, {"wait, ".repeat(37)}look, down, search wall, map, hint, accuse Cosmo!
+      """
+    turns = turns_of("--tide neap --case 3", lines).last_items(8)
+    expect turns[0].status
+      == "[The Parlour has 0 minutes left. Cut off! No time to search: NAME someone.]"
+    expect turns[7].reply.starts_with("\"Cosmo,\" you say, and you are RIGHT.")
+    expect turns[7].reply.ends_with("1 star out of 4. Your rank: Lucky Limpet.")
+    expect transcript(turns[1..7]) == """
+      > wait
+      The sea walks into the Parlour without knocking. It reaches your knees, your
+      notebook and your chin. Then a boathook finds your hood, and you leave the
+      caves backward, at speed, by way of most of the ceilings.
+
+      You have been hauled out. Your notes are damp but legible, and everyone
+      still wants a name.
+
+      > look
+      You lie on the ice in a spreading puddle. Two people are sitting on the
+      rope.
+
+      > down
+      Nobody will get off the rope. All that's left is to NAME someone.
+
+      > search wall
+      Nobody will get off the rope. All that's left is to NAME someone.
+
+      > map
+        Level 1   ~Chapel~ -------- ~Parlour~
+                  flooded           flooded
+                    |
+        Level 2   ~Alley~ --------- ~Nursery~
+                  flooded           flooded
+                    |
+        Level 3   ~Theatre~ ------- ~Sauna~
+                  flooded           flooded
+                                    wall spoiled
+
+      > hint
+      Barnaby carried the bucket out of level 3. Who carried it in is past
+      settling now, so you'll have to gamble. So far, the picker could be Barnaby,
+      Cosmo, Edgar, Gus or Ivo.
+      """
+  })
+}
+
+test "a hint names the picker once nobody else fits, and still forfeits a star" with scenarios {
+  with_game(() => {
+    lines = "{proof_of_neap_case_2}, hint, notes, name agatha"
+    turns = turns_of("--tide neap --case 2", lines).last_items(3)
+    expect turns[0].reply == "You have enough. Only one person fits.\n\n  Try: NAME AGATHA"
+    expect turns[2].reply.contains("-  ...with proof and no hints (you asked for 1)")
+    expect turns[2].reply.ends_with("3 stars out of 4. Your rank: Chief Winkler.")
+  })
+}
+
+test "a negative number has a case of its own" with scenarios {
+  with_game(() => {
+    expect debrief_after("--tide spring --case -1", "map, give up") == """
+        LEVEL  CARRIED IN BY  SWAPPED IN  YOUR CLUES  YOU JOTTED
+        5      Cosmo          Ballroom    allowed 8   -
+        4      Gus            Sauna       allowed 8   -
+        3      Barnaby        Armoury     allowed 8   -
+        2      Fenna          Laundry     allowed 8   -
+        1      Cosmo          Parlour     allowed 8   -
+
+      Level 5 needed at least two more searches.
+
+        -  Named the picker
+        -  ...with proof
+        -  ...with proof and no hints (you asked for 0)
+        -  ...with proof and within par (53 minutes: you took 0)
+
+      0 stars out of 4. Your rank: Bait.
+      """
   })
 }
