@@ -18,7 +18,7 @@ pub fn tell(evidence: Evidence, jots: Jots, evening: Evening) -> List<Text> {
 
 fn level_row(level: Int, jot: Gatherer?, evidence: Evidence, evening: Evening) -> List<Text> {
   cave = evidence.cave
-  carrier = evening.holder_before(cave.count_above(level))
+  carrier = evening.carrier_into(level, cave)
   swap = cave.row(level).first_where(n => evening.collisions[n].involves(carrier))
   allowed = evidence.carriers_into(level).size
   [

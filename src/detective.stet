@@ -23,7 +23,7 @@ pub fn progress(evidence: Evidence) -> Progress {
       match result {
         :solved(_) => settles_from(evidence, 0, evening)
         :tracing(level, carrier) => 0 <= level <= bottom(evidence)
-          and carrier == evening.holder_before(evidence.cave.count_above(level + 1))
+          and carrier == evening.carrier_out_of(level, evidence.cave)
           and settles_from(evidence, level + 1, evening)
           and not settles(evidence, level, evening)
       }
@@ -32,11 +32,10 @@ pub fn progress(evidence: Evidence) -> Progress {
 
   cave = evidence.cave
   var holder = evidence.bringer
-  for level in reverse 0..cave.chambers[cave.lowest()].level + 1 {
+  for level in reverse 0..cave.level_count() {
     invariant every evening: Evening {
       if evidence.fits(evening) {
-        holder == evening.holder_before(cave.count_above(level))
-          and settles_from(evidence, level, evening)
+        holder == evening.carrier_into(level, cave) and settles_from(evidence, level, evening)
       }
     }
 
@@ -53,7 +52,7 @@ pub spec fn bottom(evidence: Evidence) -> Int {
 
 // Says whether the clues show whom the true carrier had the bucket from on a level.
 pub spec fn settles(evidence: Evidence, level: Int, evening: Evening) -> Bool {
-  carrier = evening.holder_before(evidence.cave.count_above(level + 1))
+  carrier = evening.carrier_out_of(level, evidence.cave)
   evidence.sources(level, carrier) returns _ and evidence.sources(level, carrier).size == 1
 }
 
@@ -87,7 +86,7 @@ pub fn advice(descent: Descent) -> Advice? {
   if follow(descent, certain, holder) is some(advised) { return advised }
 
   for level in reverse 0..certain {
-    carriers = evidence.holders_before(evidence.cave.count_above(level + 1))
+    carriers = evidence.carriers_into(level + 1)
     who = carriers.first_where(carrier => evidence.sources(level, carrier).size > 1) else continue
     advised = follow(descent, level, who) else continue
 

@@ -1,5 +1,6 @@
 // What really happened in the dark: who hit whom, and where that took the buckets.
 import ./cast { Gatherer, Marks, Spot }
+import ./cave { Cave }
 
 pub data Collision { first: Gatherer, second: Gatherer } where Int(first) < Int(second)
 
@@ -57,6 +58,16 @@ pub fn Evening.bringer(self) -> Gatherer { carry(@collisions, @picker) }
 // Returns who had the splendid bucket just before the collision in this chamber.
 pub fn Evening.holder_before(self, chamber: Int) -> Gatherer {
   carry(@collisions[..chamber], @picker)
+}
+
+// Returns who carried the splendid bucket into a level. The player works this out for each level,
+// from the lowest up, and the answer for the top one is the picker.
+pub fn Evening.carrier_into(self, level: Int, cave: Cave) -> Gatherer {
+  @holder_before(cave.count_above(level))
+}
+
+pub spec fn Evening.carrier_out_of(self, level: Int, cave: Cave) -> Gatherer {
+  @carrier_into(level + 1, cave)
 }
 
 // Each collision passes the bucket on from whoever had it after all those before.

@@ -134,8 +134,8 @@ pub fn Evidence.carriers_into(self, level: Int) -> List<Gatherer> {
 // lower one.
 pub fn Evidence.carriers_given(self, level: Int, lower: Int, carrier: Gatherer) -> List<Gatherer> {
   claim every evening: Evening {
-    if @fits(evening) and evening.holder_before(@cave.count_above(lower)) == carrier {
-      result.has(evening.holder_before(@cave.count_above(level)))
+    if @fits(evening) and evening.carrier_into(lower, @cave) == carrier {
+      result.has(evening.carrier_into(level, @cave))
     }
   }
 
@@ -145,8 +145,8 @@ pub fn Evidence.carriers_given(self, level: Int, lower: Int, carrier: Gatherer) 
 // Returns everyone who could have carried the bucket into a level, if `carrier` carried it out.
 pub fn Evidence.sources(self, level: Int, carrier: Gatherer) -> List<Gatherer> {
   claim every evening: Evening {
-    if @fits(evening) and evening.holder_before(@cave.count_above(level + 1)) == carrier {
-      result.has(evening.holder_before(@cave.count_above(level)))
+    if @fits(evening) and evening.carrier_out_of(level, @cave) == carrier {
+      result.has(evening.carrier_into(level, @cave))
     }
   }
 

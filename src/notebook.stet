@@ -20,7 +20,7 @@ const column_width = 18
 pub fn chart(descent: Descent) -> Text {
   cave = descent.evidence.cave
   var lines = List<Text>()
-  for level in 0..=cave.chambers[cave.lowest()].level {
+  for level in 0..cave.level_count() {
     row = cave.row(level)
     if level > 0 {
       lines.push(chart_line("", row.map(n => if cave.chambers[n].has_climb { "  |" } else { "" })))

@@ -15,13 +15,13 @@ pub fn judge(level: Int, who: Gatherer, jots: Jots, evidence: Evidence) -> Stand
   // Only "possible" leaves room for doubt, whatever really happened.
   claim every evening: Evening {
     if evidence.fits(evening) {
-      carrier = evening.holder_before(evidence.cave.count_above(level))
+      carrier = evening.carrier_into(level, evidence.cave)
       match result {
         :ruled_out => carrier != who
         :proved => carrier == who
         :clashes(lower) => lower > level
           and jots.get(lower) is some(other)
-          and (carrier != who or evening.holder_before(evidence.cave.count_above(lower)) != other)
+          and (carrier != who or evening.carrier_into(lower, evidence.cave) != other)
         :possible => true
       }
     }

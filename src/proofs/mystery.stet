@@ -243,7 +243,7 @@ proof fn position_is_sure(
   spec level = position.clues_by_level.size - 1
 
   require mystery.is_at(descent, position), not settles(descent.evidence, level, mystery.evening)
-  require holder == mystery.evening.holder_before(mystery.cave.count_above(level + 1))
+  require holder == mystery.evening.carrier_out_of(level, mystery.cave)
   require detective.follow(descent, level, holder) == advised, descent.minute <= par
   require every step in advised.steps { mystery.is_sure_step(position, step, par) }
 
