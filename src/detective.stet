@@ -1,5 +1,5 @@
-// A careful player, who decides each step from the chart and the clues so far. It vets every case
-// before the case is dealt.
+// A careful player, who decides each step from the chart and the clues so far. Its decisions are
+// the game's hints, and the dealer follows them to vet each case and to work out its par.
 import ./cast { Gatherer, Spot }
 import ./descent { Action, Descent, search_minutes }
 import ./evening { Evening }
@@ -64,38 +64,78 @@ pub spec fn settles_from(evidence: Evidence, highest: Int, evening: Evening) -> 
 // it's a toss-up: they're searches of the same chamber, and just as good.
 pub data Advice { level: Int, who: Gatherer, steps: List<Action> } where steps.size > 0
 
-// Follows the first open person on the lowest level that has a useful clue in reach. Someone is
-// open if they may have carried the bucket out of a level, and it isn't settled whom they had it
-// from. Returns none if the case is solved, there's no such level, or the list of suspects is
-// already as short as the levels below that one allow.
-pub fn advice(descent: Descent) -> Advice? {
+// A level that's past settling. `holder` carried the bucket out of it, but no clue in reach can
+// show who carried it in.
+pub data LostLevel { level: Int, holder: Gatherer, suspects: List<Gatherer> }
+
+pub type Hint =
+  | solved(Gatherer)            // Only this person fits.
+  | settle(Advice)              // The lowest level that isn't settled has a clue in reach.
+  | lead_on(LostLevel, Advice)  // It has none, but a clue further up may shorten the list.
+  | gamble(LostLevel)           // No clue in reach can shorten the list.
+
+pub fn hint(descent: Descent) -> Hint {
   // Whatever a hint says to do, the player is still dry when it's done.
+  claim if result.advice() is some(advised) {
+    every step in advised.steps { rules.is_safe(descent, step) }
+  }
+
+  // A hint names someone just when the case is solved. Until then, it keeps to the lowest level
+  // that isn't settled for as long as it can.
+  claim progress(descent.evidence) returns _
+  claim match progress(descent.evidence) {
+    :solved(picker) => result == :solved(picker)
+    :tracing(level, who) => result is not :solved(_)
+      and if follow(descent, level, who) is some(advised) { result == :settle(advised) }
+  }
+
+  match progress(descent.evidence) {
+    :solved(picker) => :solved(picker)
+    :tracing(level, holder) => {
+      if follow(descent, level, holder) is some(advised) { return :settle(advised) }
+
+      lost = LostLevel { level, holder, suspects: descent.evidence.suspects() }
+      if follow_above(descent, level) is some(advised)
+          and may_shorten(lost.suspects, advised.level, descent.evidence) {
+        :lead_on(lost, advised)
+      } else {
+        :gamble(lost)
+      }
+    }
+  }
+}
+
+// Returns none if the hint gives no step to take in the cave.
+pub fn Hint.advice(self) -> Advice? {
+  match self {
+    :settle(advised) | :lead_on(_, advised) => advised
+    :solved(_) | :gamble(_) => none
+  }
+}
+
+// Follows the first open person on the lowest level above the lost one that has a useful clue in
+// reach. Someone is open if they may have carried the bucket out of a level, and it isn't settled
+// whom they had it from.
+fn follow_above(descent: Descent, lost_level: Int) -> Advice? {
   claim if result is some(advised) {
     every step in advised.steps { rules.is_safe(descent, step) }
   }
 
-  // While the certain trail can be followed, a hint follows it.
-  claim progress(descent.evidence) returns _
-  claim match progress(descent.evidence) {
-    :solved(_) => result is none
-    :tracing(level, who) => if follow(descent, level, who) is some(advised) { result == advised }
-  }
-
   evidence = descent.evidence
-  :tracing(certain, holder) = progress(evidence) else return none
-  if follow(descent, certain, holder) is some(advised) { return advised }
-
-  for level in reverse 0..certain {
+  for level in reverse 0..lost_level {
     carriers = evidence.carriers_into(level + 1)
     who = carriers.first_where(carrier => evidence.sources(level, carrier).size > 1) else continue
-    advised = follow(descent, level, who) else continue
-
-    // No clue in reach can rule out one of these carriers, and each leads back to a different
-    // picker, so there will always be at least as many suspects.
-    return if evidence.suspects().size > carriers.size { advised } else { none }
+    if follow(descent, level, who) is some(advised) { return advised }
   }
 
   none
+}
+
+// Says whether clues on this level and above could still rule out a suspect. They can't rule out
+// anyone who may have carried the bucket out of it, and each of those leads back to a different
+// picker, so there will always be at least as many suspects.
+fn may_shorten(suspects: [Gatherer], level: Int, evidence: Evidence) -> Bool {
+  suspects.size > evidence.carriers_into(level + 1).size
 }
 
 // Says how to find whom someone had the bucket from on a level. Returns none if no useful clue

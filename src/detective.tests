@@ -1,4 +1,4 @@
-import ./samples { after, next_action }
+import ./samples { after, next_action, no_clues }
 
 test "the detective solves the small case, one level at a time" {
   var actions = List<Action>()
@@ -22,15 +22,19 @@ test "the detective doesn't start a search that the water would end" {
   expect next_action(after([Action.climb_down] + List.filled(9, Action.wait))) == :walk(2)
 }
 
-test "the detective moves up a level once one has flooded, and has no advice when time is up" {
+test "the detective leads on once a level has flooded, and says to gamble when time is up" {
   // The Ballroom's floor shows that Cosmo had the bucket from Barnaby, Edgar or Hester.
   in_library = [Action.climb_down, :search(:floor), :walk(0)]
-  expect advice(after(in_library + List.filled(14, Action.wait)))
-    == Advice { level: 0, who: :barnaby, steps: [:search(:pool)] }
-  expect advice(after(in_library + List.filled(24, Action.wait))) is none
+  expect hint(after(in_library + List.filled(14, Action.wait)))
+    == :lead_on(lower_level_lost(), Advice { level: 0, who: :barnaby, steps: [:search(:pool)] })
+  expect hint(after(in_library + List.filled(24, Action.wait))) == :gamble(lower_level_lost())
 }
 
-test "the detective has no advice once a level has flooded with nobody ruled out" {
-  expect advice(after([Action.climb_down, :walk(0)] + List.filled(each(16, 26), Action.wait)))
-    is none
+test "the detective says to gamble once a level has flooded with nobody ruled out" {
+  expect hint(after([Action.climb_down, :walk(0)] + List.filled(each(16, 26), Action.wait)))
+    == :gamble(lower_level_lost())
+}
+
+fn lower_level_lost() -> LostLevel {
+  LostLevel { level: 1, holder: :cosmo, suspects: no_clues().party }
 }

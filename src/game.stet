@@ -207,11 +207,11 @@ fn Game.score(self) -> Score {
       and @descent.minute <= par)
 
   // Taking the hints' steps to their end without asking earns all four, however the toss-ups go.
-  claim if detective.advice(@descent) returns advised {
+  claim if detective.hint(@descent) returns told {
     every trip: Trip {
       if @mystery.follows_hints(Descent(@mystery.briefing()), trip.stops)
           and identical(trip.stops[trip.stops.size - 1], @descent)
-          and advised is none
+          and told.advice() is none
           and @ending == :won
           and @hints == 0 {
         result.stars() == 4

@@ -285,7 +285,7 @@ test "the hints' steps earn four stars if they aren't asked for, however the tos
   set_time_limit(120s)
   number = each(1..=15)
   var game = Game(mystery.deal(each(Tide.all), number)), rng = random.new(number)
-  while detective.advice(game.descent) is some(advised) {
+  while detective.hint(game.descent).advice() is some(advised) {
     _ = game.respond(match advised.steps[rng.below(advised.steps.size)] {
       :climb_down => :go(:down)
       :walk(chamber) => :go_to(chamber)

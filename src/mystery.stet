@@ -42,7 +42,7 @@ pub spec fn Mystery.follows_hints(self, start: Descent, stops: [Descent]) -> Boo
 }
 
 pub spec fn Mystery.is_hinted(self, before: Descent, after: Descent) -> Bool {
-  detective.advice(before) is some(advised)
+  detective.hint(before).advice() is some(advised)
     and any step in advised.steps { rules.is_step(before, step, after, @evening) }
 }
 
@@ -53,8 +53,8 @@ pub spec fn Mystery.is_on_course(self, stops: [Descent], par: Int) -> Bool {
   end.whereabouts is not :hauled_out
     and stops[0].minute + stops.size - 1 <= end.minute <= par
     and end.evidence.fits(@evening)
-    and if detective.advice(end) returns advised {
-      advised is not none
+    and if detective.hint(end) returns told {
+      told.advice() is not none
         or (detective.progress(end.evidence) is :solved(_) and every other: Evening {
           if end.evidence.fits(other) { other.picker == @evening.picker }
         })

@@ -149,7 +149,7 @@ test "the clues on the detective's route fit the picker and nobody else" {
 // Returns the step that a hint gives, and if it's a search, that of each other spot here which
 // would tell as much and where the mark of the person who is followed is just as rare.
 fn toss_up(descent: Descent) -> List<Action> {
-  advised = detective.advice(descent) else return []
+  advised = detective.hint(descent).advice() else return []
   (:search(hinted), :inside(here)) =
     (advised.steps[0], descent.whereabouts) else return [advised.steps[0]]
   evidence = descent.evidence
@@ -193,7 +193,7 @@ test "however the toss-ups are settled, the hints leave just the picker" {
   var rng = random.new(number)
   for _ in 0..4 {
     var descent = Descent(mystery.briefing())
-    while detective.advice(descent) is some(advised) {
+    while detective.hint(descent).advice() is some(advised) {
       expect advised.steps == toss_up(descent)
       step = advised.steps[rng.below(advised.steps.size)]
       expect descent.act(step, mystery.evening) is :arrived | :found(_)

@@ -53,7 +53,7 @@ pub fn after(actions: [Action]) -> Descent {
   descent
 }
 
-pub fn next_action(descent: Descent) -> Action? { detective.advice(descent)?.steps.first() }
+pub fn next_action(descent: Descent) -> Action? { detective.hint(descent).advice()?.steps.first() }
 
 // Returns each state of an aimless trip, from the hole to being hauled out. It mostly leaves a
 // chamber in time, so that it sees the upper levels and the late floods too.

@@ -40,31 +40,37 @@ fn alibi(who: Gatherer, evidence: Evidence, chamber: Int) -> Text {
 // Says how far back the bucket has been traced, and what the detective would do next.
 pub fn hint(descent: Descent) -> List<Text> {
   evidence = descent.evidence
-  match detective.progress(evidence) {
-    :solved(picker) => ["You have enough. Only one person fits.", advice("name {picker.name}")]
-    :tracing(level, holder) => {
-      known = "{holder.title} carried the bucket out of level {level + 1}."
-      advised = detective.advice(descent)
-        else return ["{known} {past_settling("so you'll have to gamble", evidence)}"]
-      next = if advised.level == level {
-        "Who carried it in?"
-      } else {
-        past_settling("but more clues may shorten the list", evidence)
-          + " Follow {advised.who.title} on level {advised.level + 1}."
-      }
-
-      ["{known} {next}", advice(wording(advised.steps[0], evidence))]
-    }
+  match detective.hint(descent) {
+    :solved(picker) => ["You have enough. Only one person fits.", try_line("name {picker.name}")]
+    :settle(advised) => [
+      "{carried_out(advised.who, advised.level)} Who carried it in?",
+      try_line(wording(advised.steps[0], evidence)),
+    ]
+    :lead_on(lost, advised) => [
+      carried_out(lost.holder, lost.level)
+        + " Who carried it in is past settling now, but more clues may shorten the list. "
+        + suspects_so_far(lost.suspects)
+        + " Follow {advised.who.title} on level {advised.level + 1}.",
+      try_line(wording(advised.steps[0], evidence)),
+    ]
+    :gamble(lost) => [
+      carried_out(lost.holder, lost.level)
+        + " Who carried it in is past settling now, so you'll have to gamble. "
+        + suspects_so_far(lost.suspects),
+    ]
   }
 }
 
-fn past_settling(outlook: Str, evidence: Evidence) -> Text {
-  suspects = any_of(evidence.suspects())
-  "Who carried it in is past settling now, {outlook}. So far, the picker could be {suspects}."
+fn carried_out(who: Gatherer, level: Int) -> Text {
+  "{who.title} carried the bucket out of level {level + 1}."
+}
+
+fn suspects_so_far(suspects: [Gatherer]) -> Text {
+  "So far, the picker could be {any_of(suspects)}."
 }
 
 // A command gets a line of its own, so that it's never wrapped.
-fn advice(command: Str) -> Text { "  Try: {command.upper_ascii()}" }
+fn try_line(command: Str) -> Text { "  Try: {command.upper_ascii()}" }
 
 fn wording(action: Action, evidence: Evidence) -> Text {
   match action {

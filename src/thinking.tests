@@ -319,7 +319,7 @@ test "a hint only leads on if knowing all that happened ahead would shorten the 
   dealt = mystery.deal(tide, number)
   var rng = random.new(number)
   for descent in strayed_trip(dealt, number, edit rng) {
-    advised = detective.advice(descent) else continue
+    advised = detective.hint(descent).advice() else continue
     var all_knowing = copy descent.evidence
     for chamber in 0..(advised.level + 1) * tide.width {
       fallen = dealt.evening.collisions[chamber]

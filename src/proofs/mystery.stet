@@ -255,8 +255,8 @@ proof fn position_is_sure(
     settle_alike(mystery, descent, other, level)
     prove identical(descent.evidence.on_level(level), other.evidence.on_level(level))
     prove detective.follow(other, level, holder) == advised
-    prove if detective.advice(other) returns told {
-      detective.progress(other.evidence) == :tracing(level, holder) and told == advised
+    prove if detective.hint(other) returns told {
+      detective.progress(other.evidence) == :tracing(level, holder) and told == :settle(advised)
     }
 
     sure_by_steps(mystery, other, position, advised, par)
@@ -271,7 +271,7 @@ proof fn sure_by_steps(
   par: Int,
 ) {
   require mystery.is_at(descent, position), descent.minute <= par
-  require if detective.advice(descent) returns told { told == advised }
+  require if detective.hint(descent) returns told { told == :settle(advised) }
   require every step in advised.steps { mystery.is_sure_step(position, step, par) }
   claim mystery.is_sure_from(descent, par)
 
