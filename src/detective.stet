@@ -17,7 +17,7 @@ pub fn progress(evidence: Evidence) -> Progress {
     }
   }
 
-  // The trail goes up to the first level that isn't settled, and has the true holder there.
+  // Tracing stops at the lowest level that isn't settled, and has the true holder there.
   claim every evening: Evening {
     if evidence.fits(evening) {
       match result {

@@ -168,82 +168,82 @@ fn Evidence.trace_back(self, chamber: Int, end: Int, carrier: Gatherer) -> List<
     }
   }
 
-  trails = @trails(chamber, end, carrier)
+  theories = @theories(chamber, end, carrier)
   prove every evening: Evening {
     if @fits(evening) { @party.has(evening.holder_before(chamber)) }
   } by {
     stays_in_party(self, evening, chamber)
   }
 
-  @party.filter(who => trails.any(trail => trail.holder == who))
+  @party.filter(who => theories.any(theory => theory.holder == who))
 }
 
 // One way that the evening could have gone from some chamber onward. Nobody collides twice on a
 // level, so it remembers who has fallen on the level that it's still climbing.
-data Trail { holder: Gatherer, has_fallen: [Bool; cast_size] = [false; cast_size] }
+data Theory { holder: Gatherer, has_fallen: [Bool; cast_size] = [false; cast_size] }
 
 const cast_size = Gatherer.all.size
 
-fn Evidence.trails(self, chamber: Int, end: Int, carrier: Gatherer) -> Set<Trail> {
+fn Evidence.theories(self, chamber: Int, end: Int, carrier: Gatherer) -> Set<Theory> {
   require 0 <= chamber <= end <= @cave.chambers.size
   claim every evening: Evening {
     if @fits(evening) and evening.holder_before(end) == carrier {
-      result.keys().any(trail => trail.follows(evening, @cave, chamber))
+      result.keys().any(theory => theory.follows(evening, @cave, chamber))
     }
   }
 
-  if chamber == end { return Set.of([Trail { holder: carrier }]) }
+  if chamber == end { return Set.of([Theory { holder: carrier }]) }
 
-  later = @trails(chamber + 1, end, carrier).keys()
-  trails = extend(later, @explanations(chamber), @cave.is_highest_on_level(chamber))
+  later = @theories(chamber + 1, end, carrier).keys()
+  theories = extend(later, @explanations(chamber), @cave.is_highest_on_level(chamber))
   prove every evening: Evening {
     if @fits(evening) and evening.holder_before(end) == carrier {
-      trails.keys().any(trail => trail.follows(evening, @cave, chamber))
+      theories.keys().any(theory => theory.follows(evening, @cave, chamber))
     }
   } by {
-    if later.first_where(trail => trail.follows(evening, @cave, chamber + 1)) is some(trail) {
-      still_follows(self, evening, chamber, trail)
-      prove trails.has(
-        trail.back_through(evening.collisions[chamber], @cave.is_highest_on_level(chamber))
+    if later.first_where(theory => theory.follows(evening, @cave, chamber + 1)) is some(theory) {
+      still_follows(self, evening, chamber, theory)
+      prove theories.has(
+        theory.back_through(evening.collisions[chamber], @cave.is_highest_on_level(chamber))
       )
     }
   }
 
-  trails
+  theories
 }
 
-// Takes each trail back through each collision that it allows.
-fn extend(trails: [Trail], collisions: [Collision], leaves_level: Bool) -> Set<Trail> {
-  claim every trail in trails {
+// Takes each theory back through each collision that it allows.
+fn extend(theories: [Theory], collisions: [Collision], leaves_level: Bool) -> Set<Theory> {
+  claim every theory in theories {
     every collision in collisions {
-      if trail.allows(collision) { result.has(trail.back_through(collision, leaves_level)) }
+      if theory.allows(collision) { result.has(theory.back_through(collision, leaves_level)) }
     }
   }
 
-  Set.of(trails.flat_map(trail => {
+  Set.of(theories.flat_map(theory => {
     collisions
-      .filter(collision => trail.allows(collision))
-      .map(collision => trail.back_through(collision, leaves_level))
+      .filter(collision => theory.allows(collision))
+      .map(collision => theory.back_through(collision, leaves_level))
   }))
 }
 
-fn Trail.allows(self, collision: Collision) -> Bool {
+fn Theory.allows(self, collision: Collision) -> Bool {
   not @has_fallen[Int(collision.first)] and not @has_fallen[Int(collision.second)]
 }
 
-fn Trail.back_through(self, collision: Collision, leaves_level: Bool) -> Trail {
+fn Theory.back_through(self, collision: Collision, leaves_level: Bool) -> Theory {
   holder = collision.passes_on(@holder)
-  if leaves_level { return Trail { holder } }
+  if leaves_level { return Theory { holder } }
 
   var has_fallen = @has_fallen
   has_fallen[Int(collision.first)] = true
   has_fallen[Int(collision.second)] = true
-  Trail { holder, has_fallen }
+  Theory { holder, has_fallen }
 }
 
-// Says whether a trail has the true holder before a chamber, and allows what really happened on the
-// rest of its level.
-spec fn Trail.follows(self, evening: Evening, cave: Cave, chamber: Int) -> Bool {
+// Says whether a theory has the true holder before a chamber, and allows what really happened on
+// the rest of its level.
+spec fn Theory.follows(self, evening: Evening, cave: Cave, chamber: Int) -> Bool {
   0 <= chamber <= evening.collisions.size == cave.chambers.size
     and @holder == evening.holder_before(chamber)
     and every higher in 0..chamber {
@@ -253,12 +253,12 @@ spec fn Trail.follows(self, evening: Evening, cave: Cave, chamber: Int) -> Bool 
     }
 }
 
-// The true trail is never thrown away.
-proof fn still_follows(evidence: Evidence, evening: Evening, chamber: Int, trail: Trail) {
+// The true theory is never thrown away.
+proof fn still_follows(evidence: Evidence, evening: Evening, chamber: Int, theory: Theory) {
   require 0 <= chamber < evening.collisions.size
-  require evidence.fits(evening), trail.follows(evening, evidence.cave, chamber + 1)
-  claim trail.allows(evening.collisions[chamber])
-  claim trail.back_through(evening.collisions[chamber], evidence.cave.is_highest_on_level(chamber))
+  require evidence.fits(evening), theory.follows(evening, evidence.cave, chamber + 1)
+  claim theory.allows(evening.collisions[chamber])
+  claim theory.back_through(evening.collisions[chamber], evidence.cave.is_highest_on_level(chamber))
     .follows(evening, evidence.cave, chamber)
 
   carry_one_more(evening.collisions, evening.picker, chamber)

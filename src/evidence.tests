@@ -14,7 +14,7 @@ fn after_searching(searches: [(Int, Spot)]) -> Evidence {
 
 expect no_clues().suspects() == no_clues().party
 
-test "the trail is followed back one level at a time" {
+test "the bucket is traced back one level at a time" {
   expect after_searching([(3, :pool)]).holders_before(2) == [:edgar]
   expect after_searching([(3, :pool), (0, :wall)]).suspects() == [:agatha, :barnaby, :cosmo]
   expect after_searching([(3, :pool), (0, :wall), (0, :floor)]).suspects() == [:agatha]

@@ -372,15 +372,16 @@ type Word =
   | hint
   | help
 
-type Position = Int where 0 <= it < 15
+// Chooses a chamber, a person or a level, and wraps around if the case has fewer.
+type Choice = Int where 0 <= it < 15
 
 type Keystrokes =
   | say(Word)
-  | go_to(Position)
-  | picture(Position)
-  | think(Position)
-  | ask(Position)
-  | jot(Position, Position)
+  | go_to(Choice)
+  | picture(Choice)
+  | think(Choice)
+  | ask(Choice)
+  | jot(Choice, Choice)
 
 fn Keystrokes.line(self, dealt: Mystery) -> Text {
   match self {
@@ -424,7 +425,7 @@ test "until a search tells them apart, two evenings look the same" (typing: List
   }
 }
 
-test "jots change no clue, hint, verdict or star" (typing: List<Keystrokes>, named: Position) {
+test "jots change no clue, hint, verdict or star" (typing: List<Keystrokes>, named: Choice) {
   var jotter = small_game(), other = small_game()
   _ = jotter.enter("trail 2 hester, trail 1 agatha")
   for line in ["down"] + typing.map(keys => keys.line(other.mystery)) {

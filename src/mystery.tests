@@ -79,7 +79,8 @@ test "the former cases are those that were dealt before toss-ups counted" {
   expect fingerprint_of_cases(number => former_case(tide, number)) == fingerprint
 }
 
-// The counts are the owner's. No case that a toss-up can lose is dealt, so these are just those.
+// Each count is how many of the first 300 former cases a toss-up could lose, and was made apart
+// from this dealer. No such case is dealt now, so if the counts match, no other case has changed.
 test "a number only has a new case if a toss-up could lose its former one" {
   set_time_limit(120s)
   (tide, count) = each((Tide.neap, 0), (Tide.ordinary, 10), (Tide.spring, 67))
@@ -203,7 +204,7 @@ test "however the toss-ups are settled, the hints leave just the picker" {
   }
 }
 
-test "par is the ticket's in each of its cases" {
+test "six numbered cases keep their known par" {
   (tide, number, par) = each(
     (Tide.neap, 1, 25),
     (Tide.neap, 2, 24),

@@ -1,4 +1,4 @@
-// The jokes that the replay is put together from.
+// The jokes that the replay is put together from. A picture of a collision uses the same landing.
 import ./cast { Gatherer, Marks }
 import ./rooms { Room }
 

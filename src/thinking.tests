@@ -26,7 +26,7 @@ test "someone whose marks are all there is ruled out if nobody could be the othe
   expect alibi(:barnaby, descent.evidence, 0) == "no: nobody could have left the other marks"
 }
 
-test "a hint follows the trail as far as it's certain" {
+test "a hint traces the bucket as far as it's certain" {
   expect hint(after([]))
     == ["Cosmo carried the bucket out of level 2. Who carried it in?", "  Try: DOWN"]
   expect hint(after([:climb_down, :search(:pool)]))

@@ -33,7 +33,7 @@ test "a jot clashes with a lower one that it can't be true with, and never with 
   expect judge(1, :edgar, jots, evidence) == :possible
 }
 
-// Follows the ticket's words, given every journey that the bucket could have made.
+// Follows README.md's table for the trail, given every journey that the bucket could have made.
 fn judge_by_journeys(level: Int, jots: Jots, ways: [List<Gatherer>]) -> Standing {
   if not ways.any(way => way[level] == jots[level]) { return :ruled_out }
   if ways.all(way => way[level] == jots[level]) { return :proved }
