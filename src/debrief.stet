@@ -2,7 +2,7 @@
 import ./cast { Gatherer, Spot }
 import ./evening { Evening }
 import ./evidence { Clue, Evidence }
-import ./notebook
+import ./prose
 import ./trail { Jots }
 
 pub fn tell(evidence: Evidence, jots: Jots, evening: Evening) -> List<Text> {
@@ -13,7 +13,7 @@ pub fn tell(evidence: Evidence, jots: Jots, evening: Evening) -> List<Text> {
     rows.push(level_row(level, jots.get(level), evidence, evening))
   }
 
-  ["HOW YOU DID", notebook.indented_table(rows)] + first_slip(evidence, evening)
+  ["HOW YOU DID", prose.indented_table(rows)] + first_slip(evidence, evening)
 }
 
 fn level_row(level: Int, jot: Gatherer?, evidence: Evidence, evening: Evening) -> List<Text> {

@@ -1,8 +1,8 @@
 // The pages that the player consults.
-import unicode
 import ./cast { Gatherer, Spot }
 import ./descent { Descent }
 import ./evidence { Evidence }
+import ./prose
 import ./scene
 
 pub fn cast_list(party: [Gatherer]) -> Text {
@@ -11,7 +11,7 @@ pub fn cast_list(party: [Gatherer]) -> Text {
     rows.push([who.title, who.head.label, who.feet.label, who.snack.label])
   }
 
-  indented_table(rows)
+  prose.indented_table(rows)
 }
 
 const column_width = 18
@@ -68,7 +68,7 @@ pub fn notes(evidence: Evidence) -> Text {
     }
   }
 
-  indented_table(rows)
+  prose.indented_table(rows)
 }
 
 // Returns the levels that have a clue, lowest first.
@@ -77,8 +77,4 @@ fn searched_levels(evidence: Evidence) -> List<Size> {
     .keys()
     .sorted()
     .reversed()
-}
-
-pub fn indented_table(rows: [List<Text>]) -> Text {
-  unicode.format_table(rows, []).lines().map(line => "  {line}").join("\n")
 }

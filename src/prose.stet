@@ -1,4 +1,5 @@
 // Lays out English for a terminal.
+import unicode
 import unicode/wrapping
 
 const page_width = 76.0
@@ -13,6 +14,11 @@ pub fn page(paragraphs: [Text]) -> Text {
 
 fn wrap(paragraph: Str) -> Text {
   wrapping.at_spaces(paragraph.replace("\n", " "), page_width, word => F64(word.size)).join("\n")
+}
+
+// Lines up the columns, and indents the table so that `page` doesn't wrap it.
+pub fn indented_table(rows: [List<Text>]) -> Text {
+  unicode.format_table(rows, []).lines().map(line => "  {line}").join("\n")
 }
 
 // Joins items as in "a, b or c".

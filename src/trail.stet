@@ -3,7 +3,7 @@
 import ./cast { Gatherer }
 import ./evening { Evening }
 import ./evidence { Evidence }
-import ./notebook
+import ./prose
 
 // Who the player thinks carried the bucket in, by level.
 pub type Jots = Map<Int, Gatherer>
@@ -56,7 +56,7 @@ pub fn show(jots: Jots, evidence: Evidence) -> List<Text> {
     })
   }
 
-  ["{evidence.bringer.title} came up with the bucket.", notebook.indented_table(rows)]
+  ["{evidence.bringer.title} came up with the bucket.", prose.indented_table(rows)]
 }
 
 fn wording(standing: Standing) -> Text {
