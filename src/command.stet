@@ -2,11 +2,10 @@
 import ./cast { Gatherer, Spot }
 import ./cave { Direction }
 import ./evidence { Evidence }
-import ./rooms { Room }
 
 pub type Command =
   | go(Direction)
-  | go_to(Int)
+  | go_to(chamber: Int)
   | search(Spot)
   | wait
   | consult(Question)
@@ -24,7 +23,7 @@ pub type Question =
   | cast
   | ask(Gatherer)
   | think(Gatherer)
-  | picture(Room?)  // With no room, it's where the player stands.
+  | picture(chamber: Int?)  // With no chamber, it's where the player stands.
   | trail
   | help
   | unclear(Muddle)
@@ -38,45 +37,54 @@ pub type Muddle =
   | which_jot
   | unknown
 
-const filler: List<Text> = ["the", "to", "at", "about", "in", "please"]
-
-fn is_filler(word: Str) -> Bool { filler.any(skipped => skipped == word) }
-
 // `evidence` supplies the names of this case's chambers and gatherers.
 pub fn parse(line: Str, evidence: Evidence) -> Command {
+  if line.is_blank() { return :consult(:look) }
+
   lowered = line.lower_ascii()
-  all_words =
-    lowered.words().map(word => word.trim_chars(punctuation)).filter(word => not word.is_empty())
-  verb_at = all_words.find_where(word => not is_filler(word))
-    else return :consult(if line.is_blank() { :look } else { :unclear(:unknown) })
-  (verb, rest) = (all_words[verb_at], all_words[verb_at + 1..])
-  words = rest.filter(word => not is_filler(word))
-  noun = words.join(" ")
-
-  // Where a chamber is wanted, "the" by itself is the Theatre cut short.
-  place: Str = if rest is ["the"] { "the" } else { noun }
-
-  match verb {
-    "go" | "walk" | "climb" | "move" =>
-      movement(place, evidence) else :consult(:unclear(:which_way))
-    "search" | "s" | "examine" | "x" => search(noun)
-    "look" | "l" => if noun.is_empty() or noun == "around" { :consult(:look) } else { search(noun) }
-    "ask" | "talk" => about_someone(noun, evidence, who => :ask(who))
-    "think" | "t" => about_someone(noun, evidence, who => :think(who))
-    "picture" if place.is_empty() => :consult(:picture(none))
-    "picture" => picturing(place, evidence)
-    "trail" if noun.is_empty() => :consult(:trail)
-    "trail" => jot(words, evidence) else :consult(:unclear(:which_jot))
-    "name" | "accuse" => accusation(noun, evidence)
-    "give" if noun == "up" => :give_up
+  phrase = read_phrase(lowered) else return :consult(:unclear(:unknown))
+  match phrase.verb {
+    "go" | "walk" | "climb" | "move" => movement(phrase.place(), evidence)
+    "search" | "s" | "examine" | "x" => search(phrase.noun())
+    "look" | "l" => looking(phrase.noun())
+    "ask" | "talk" => about_someone(phrase.noun(), evidence, who => :ask(who))
+    "think" | "t" => about_someone(phrase.noun(), evidence, who => :think(who))
+    "picture" => picturing(phrase.place(), evidence)
+    "trail" => trail_or_jot(phrase.noun(), evidence) else :consult(:unclear(:which_jot))
+    "name" | "accuse" => accusation(phrase.noun(), evidence)
+    "give" if phrase.noun() == "up" => :give_up
     else => {
-      if not noun.is_empty() { return :consult(:unclear(:unknown)) }
-      single_word(verb, evidence) else :consult(:unclear(:unknown))
+      if not phrase.rest.all(word => is_filler(word)) { return :consult(:unclear(:unknown)) }
+      single_word(phrase.verb, evidence) else :consult(:unclear(:unknown))
     }
   }
 }
 
+// A line's verb, which is its first word that isn't filler, and all the words after that.
+data Phrase { verb: Str, rest: List<Str> }
+
 const punctuation = ascii_set(".,!?'\"")
+const filler: List<Text> = ["the", "to", "at", "about", "in", "please"]
+
+fn is_filler(word: Str) -> Bool { filler.any(skipped => skipped == word) }
+
+// Returns none if the line has only filler and punctuation.
+fn read_phrase(line: Str) -> Phrase? {
+  var words =
+    line.words().map(word => word.trim_chars(punctuation)).filter(word => not word.is_empty())
+  verb_at = try words.find_where(word => not is_filler(word))
+  verb = words[verb_at]
+  words.remove_range(0, verb_at + 1)
+  Phrase { verb, rest: words }
+}
+
+// Returns what follows the verb, without the filler.
+fn Phrase.noun(self) -> Text { @rest.filter(word => not is_filler(word)).join(" ") }
+
+// Returns the noun of a verb that takes a chamber, where "the" by itself is the Theatre cut short.
+fn Phrase.place(self) -> Text {
+  if @rest is ["the"] { "the" } else { @noun() }
+}
 
 fn single_word(word: Str, evidence: Evidence) -> Command? {
   match word {
@@ -108,20 +116,26 @@ table direction(word: Str) -> Direction? {
   else                     => none
 }
 
-fn movement(noun: Str, evidence: Evidence) -> Command? {
-  if direction(noun) is some(way) { return :go(way) }
-  :go_to(try chamber_named(noun, evidence))
+fn movement(place: Str, evidence: Evidence) -> Command {
+  if direction(place) is some(way) { return :go(way) }
+  chamber = chamber_named(place, evidence) else return :consult(:unclear(:which_way))
+  :go_to(chamber)
 }
 
-fn picturing(noun: Str, evidence: Evidence) -> Command {
-  at = chamber_named(noun, evidence) else return :consult(:unclear(:which_chamber))
-  :consult(:picture(evidence.cave.chambers[at].room))
+fn picturing(place: Str, evidence: Evidence) -> Command {
+  if place.is_empty() { return :consult(:picture(none)) }
+  chamber = chamber_named(place, evidence) else return :consult(:unclear(:which_chamber))
+  :consult(:picture(chamber))
 }
 
-fn chamber_named(noun: Str, evidence: Evidence) -> Int? {
+fn chamber_named(place: Str, evidence: Evidence) -> Int? {
   // One letter could be what's left of a direction, so it never names a chamber.
-  if noun.size < 2 { return none }
-  only_match(noun, evidence.cave.chambers.map(chamber => chamber.room.name))
+  if place.size < 2 { return none }
+  only_match(place, evidence.cave.chambers.map(chamber => chamber.room.name))
+}
+
+fn looking(noun: Str) -> Command {
+  if noun.is_empty() or noun == "around" { :consult(:look) } else { search(noun) }
 }
 
 fn search(noun: Str) -> Command {
@@ -135,8 +149,10 @@ fn about_someone(noun: Str, evidence: Evidence, question: fn(Gatherer) -> Questi
   :consult(question(evidence.party[at]))
 }
 
-fn jot(words: [Str], evidence: Evidence) -> Command? {
-  [number, name] = words else return none
+fn trail_or_jot(noun: Str, evidence: Evidence) -> Command? {
+  if noun.is_empty() { return :consult(:trail) }
+
+  (number, some(name)) = noun.cut(' ') else return none
   level = try List.filled_by(evidence.cave.level_count(), n => "{n + 1}").find(number)
   if name == "clear" { return :jot(level, none) }
   :jot(level, evidence.party[try only_match(name, evidence.party.map(who => who.name))])

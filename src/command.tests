@@ -43,8 +43,7 @@ test "asking and thinking" {
 
 test "picturing" {
   expect typed(each("picture", "Picture, please!")) == :consult(:picture(none))
-  expect typed(each("picture pantry", "PICTURE THE PANTRY!", "picture pa"))
-    == :consult(:picture(:pantry))
+  expect typed(each("picture pantry", "PICTURE THE PANTRY!", "picture pa")) == :consult(:picture(2))
   rest = each("p", "sauna", "edgar", "up", "wall", "pantries", "pantry chapel", "é")
   expect typed("picture {rest}") == :consult(:unclear(:which_chamber))
 }
@@ -55,7 +54,7 @@ test "a chamber's name is cut short after picture just as after go" {
   for size in 1..=room.name.size {
     start = room.name[..size]
     meant: Question = if parse("go {start}", evidence) is :go_to(_) {
-      :picture(room)
+      :picture(Int(room))
     } else {
       :unclear(:which_chamber)
     }
@@ -220,7 +219,7 @@ test "one letter never names a chamber, and two or more do" {
       expect parse("{verb} {start}", cave_of(room)) == :go_to(0)
     }
 
-    expect parse("picture {start}", cave_of(room)) == :consult(:picture(room))
+    expect parse("picture {start}", cave_of(room)) == :consult(:picture(0))
   }
 }
 

@@ -233,7 +233,9 @@ fn answer(question: Question, descent: Descent, jots: Jots) -> List<Text> {
     :cast => [notebook.cast_list(evidence.party)]
     :ask(who) => [story.boast(who)]
     :think(who) => thinking.think_about(who, evidence)
-    :picture(room) => [picture.tell(room, descent) else clarification(:which_chamber, evidence)]
+    :picture(chamber) => [
+      picture.tell(chamber, descent) else clarification(:which_chamber, evidence),
+    ]
     :trail => trail.show(jots, evidence)
     :help => story.help(evidence)
     :unclear(muddle) => [clarification(muddle, evidence)]

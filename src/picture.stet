@@ -5,15 +5,14 @@ import ./descent { Descent }
 import ./evening { Collision, Evening }
 import ./evidence { Evidence }
 import ./pratfalls
-import ./rooms { Room }
 
 type Picture = not_yet | unsettled(List<Collision>) | settled(Collision)
 
-// Pictures the room that's named, or else the one where the player stands. Returns none if that
+// Pictures the chamber that's named, or else the one where the player stands. Returns none if that
 // isn't a chamber of this cave.
-pub fn tell(named: Room?, descent: Descent) -> Text? {
-  chamber = try chamber_meant(named, descent)
-  room = descent.evidence.cave.chambers[chamber].room
+pub fn tell(named: Int?, descent: Descent) -> Text? {
+  chamber = try (named else current_chamber(descent))
+  room = try descent.evidence.cave.chambers.get(chamber)?.room
   match pictured(descent.evidence, chamber) {
     :not_yet => "You can't picture the {room.title} yet."
     :unsettled(pairs) => {
@@ -27,11 +26,7 @@ pub fn tell(named: Room?, descent: Descent) -> Text? {
   }
 }
 
-fn chamber_meant(named: Room?, descent: Descent) -> Int? {
-  if named is some(room) {
-    return descent.evidence.cave.chambers.find_where(chamber => chamber.room == room)
-  }
-
+fn current_chamber(descent: Descent) -> Int? {
   if descent.whereabouts is :inside(here) { here } else { none }
 }
 

@@ -15,7 +15,7 @@ test "a picture waits for every spot, even if the pair is already plain" {
 }
 
 expect tell(none, after([])) is none
-expect tell(:sauna, after([:climb_down])) is none
+expect tell(4, after([:climb_down])) is none  // The small cave has chambers 0 to 3.
 
 test "three spots are always enough, whoever fell" {
   first = each(Gatherer.all[..Gatherer.all.size - 1])
@@ -46,7 +46,7 @@ test "a searched chamber is pictured as in the replay if one pair fits, and else
     player = Descent(evidence)
     for n in cave.row(cave.chambers[chamber].level) {
       room = cave.chambers[n].room
-      told = tell(room, player) else panic("the room is in this cave")
+      told = tell(n, player) else panic("the chamber is in this cave")
       is_searched = Spot.all.all(place => true_note(dealt, player, n, place) != "not searched")
       if not is_searched {
         expect told == "You can't picture the {room.title} yet."
