@@ -1,6 +1,6 @@
 import ./cave { Tide }
 import ./mystery
-import ./samples { no_clues, pairs_that_fit, small_evening, wanderings }
+import ./samples { could_have_met, no_clues, pairs_that_fit, small_evening, wanderings }
 
 fn after_searching(searches: [(Int, Spot)]) -> Evidence {
   var evidence = no_clues()
@@ -47,22 +47,16 @@ fn suspects_by_trying_everything(evidence: Evidence) -> List<Gatherer> {
 }
 
 fn levels_that_fit(evidence: Evidence, first_chamber: Int) -> List<List<(Gatherer, Gatherer)>> {
+  clues = evidence.clues
   pairs = evidence.party.flat_map(one => evidence.party.map(other => (one, other)))
   var levels = List<List<(Gatherer, Gatherer)>>()
-  for (a, b) in pairs.filter(pair => leaves_the_marks(evidence, first_chamber, pair)) {
-    for (c, d) in pairs.filter(pair => leaves_the_marks(evidence, first_chamber + 1, pair)) {
+  for (a, b) in pairs.filter(pair => could_have_met(pair.0, pair.1, first_chamber, clues)) {
+    for (c, d) in pairs.filter(pair => could_have_met(pair.0, pair.1, first_chamber + 1, clues)) {
       if Set.of([a, b, c, d]).size == 4 { levels.push([(a, b), (c, d)]) }
     }
   }
 
   levels
-}
-
-fn leaves_the_marks(evidence: Evidence, chamber: Int, pair: (Gatherer, Gatherer)) -> Bool {
-  evidence.clues.filter(clue => clue.chamber == chamber).all(clue => {
-    left = (pair.0.quirk(clue.spot), pair.1.quirk(clue.spot))
-    left == (clue.marks.first, clue.marks.second) or left == (clue.marks.second, clue.marks.first)
-  })
 }
 
 type SmallChamber = Int where 0 <= it < 4

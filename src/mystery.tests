@@ -3,7 +3,7 @@ import sha256
 import ./cast { Marks, Spot }
 import ./descent { Action }
 import ./evidence { Clue }
-import ./samples { castings, next_action, no_clues, small_cave, small_evening, wanderings }
+import ./samples { castings, next_action, no_clues, small_cave, small_evening, swapped, wanderings }
 
 test "a case's number and tide decide the case" {
   tide = each(Tide.all)
@@ -127,9 +127,8 @@ fn pickers_that_fit(mystery: Mystery, clues: [Clue]) -> List<Gatherer> {
   mystery.party.filter(picker => {
     var holders = Set.of([picker])
     for level in levels {
-      holders = Set.of(holders.keys().flat_map(holder => level.map(casting => {
-        if casting.find(holder) is some(at) { casting[at ^ 1] } else { holder }
-      })))
+      holders =
+        Set.of(holders.keys().flat_map(holder => level.map(casting => swapped(casting, holder))))
     }
 
     holders.has(mystery.evening.bringer())
@@ -156,12 +155,13 @@ fn toss_up(descent: Descent) -> List<Action> {
   evidence = descent.evidence
   sharers =
     Spot.all.map(spot => evidence.party.count(who => who.quirk(spot) == advised.who.quirk(spot)))
-  pairs = castings(evidence.party, [here], evidence.clues)
+  pairs = castings(evidence.party, [here], evidence.clues).map(casting => casting[0])
   Spot.all
     .filter(spot => {
+      findings = Set.of(pairs.map(pair => Marks(pair.first.quirk(spot), pair.second.quirk(spot))))
       sharers[Int(spot)] == sharers[Int(hinted)]
         and evidence.cave.chambers[here].room.spoiled != spot
-        and Set.of(pairs.map(pair => Marks(pair[0].quirk(spot), pair[1].quirk(spot)))).size > 1
+        and findings.size > 1
     })
     .map(spot => :search(spot))
 }

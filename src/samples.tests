@@ -1,5 +1,5 @@
-// A small case that's written out by hand, and trips through dealt ones, for the tests of several
-// modules.
+// A small case that's written out by hand, trips through dealt ones, and slow models of what the
+// clues allow, for the tests of several modules.
 import random
 import ./cast { Gatherer, Spot }
 import ./cave { Cave, Chamber }
@@ -76,25 +76,41 @@ pub fn wanderings(dealt: Mystery, seed: Int) -> List<Descent> {
   states
 }
 
+// Says whether two people would have left the marks that have been found in a chamber. The models
+// check the game's reasoning, so this doesn't use `Collision.marks`.
+pub fn could_have_met(one: Gatherer, other: Gatherer, chamber: Int, clues: [Clue]) -> Bool {
+  one != other and clues.filter(clue => clue.chamber == chamber).all(clue => {
+    Set.of([one.quirk(clue.spot), other.quirk(clue.spot)])
+      == Set.of([clue.marks.first, clue.marks.second])
+  })
+}
+
 // Returns every way to fill these chambers with different people who would leave the clues' marks.
-pub fn castings(party: [Gatherer], chambers: [Int], clues: [Clue]) -> List<List<Gatherer>> {
+// Such a casting has a pair for each chamber, in the same order.
+pub fn castings(party: [Gatherer], chambers: [Int], clues: [Clue]) -> List<List<Collision>> {
   chamber = chambers.first() else return [[]]
-  var found = List<List<Gatherer>>()
+  var found = List<List<Collision>>()
   for i, one in party {
     for other in party[i + 1..] {
-      fits = clues.filter(clue => clue.chamber == chamber).all(clue => {
-        Set.of([one.quirk(clue.spot), other.quirk(clue.spot)])
-          == Set.of([clue.marks.first, clue.marks.second])
-      })
-
-      if not fits { continue }
+      if not could_have_met(one, other, chamber, clues) { continue }
       for rest in castings(party.filter(who => who != one and who != other), chambers[1..], clues) {
-        found.push([one, other] + rest)
+        found.push([Collision(one, other)] + rest)
       }
     }
   }
 
   found
+}
+
+// Returns whom someone swaps buckets with in a casting, or themselves if they miss everybody. It
+// keeps clear of `Collision.passes_on`, which it helps to check.
+pub fn swapped(casting: [Collision], who: Gatherer) -> Gatherer {
+  for pair in casting {
+    if pair.first == who { return pair.second }
+    if pair.second == who { return pair.first }
+  }
+
+  who
 }
 
 // Returns every pair who could have fallen in a chamber, by trying every casting of its level. They
@@ -103,7 +119,7 @@ pub fn pairs_that_fit(evidence: Evidence, chamber: Int) -> List<Collision> {
   row = evidence.cave.row(evidence.cave.chambers[chamber].level)
   at = row.find(chamber) else panic("a chamber is on its own level")
   ways = castings(evidence.party, row, evidence.clues)
-  Set.of(ways.map(casting => Collision(casting[2 * at], casting[2 * at + 1])))
+  Set.of(ways.map(casting => casting[at]))
     .keys()
     .sorted_by(pair => (Int(pair.first), Int(pair.second)))
 }
@@ -114,16 +130,8 @@ pub fn journeys(evidence: Evidence) -> List<List<Gatherer>> {
   var found: List<List<Gatherer>> = [[evidence.bringer]]
   for level in reverse 0..=evidence.cave.chambers[evidence.cave.lowest()].level {
     ways = castings(evidence.party, evidence.cave.row(level), evidence.clues)
-    sources = Map.of(
-      evidence.party,
-      who => (
-        who,
-        Set.of(ways.map(casting => {
-          if casting.find(who) is some(at) { casting[at ^ 1] } else { who }
-        })),
-      ),
-    )
-
+    sources =
+      Map.of(evidence.party, who => (who, Set.of(ways.map(casting => swapped(casting, who)))))
     found = found.flat_map(rest => sources[rest[0]].keys().map(who => [who] + rest))
   }
 

@@ -1,10 +1,9 @@
 import random { Rng }
 import ./cave { Tide }
-import ./evening { Collision }
 import ./evidence { Clue }
 import ./mystery { Mystery }
 import ./rooms { Room }
-import ./samples { after, castings, cells, next_action, wanderings }
+import ./samples { after, castings, cells, could_have_met, next_action, swapped, wanderings }
 
 test "thinking about someone says where they were, might have been and weren't" {
   descent = after([:climb_down, :search(:pool), :walk(2), :search(:wall), :walk(0), :search(:wall)])
@@ -160,14 +159,6 @@ test "the steps uphill are those of a hint that knew who had the bucket" {
   ]
 }
 
-// Says whether two people would have left the marks that have been found in a chamber.
-fn could_have_met(evidence: Evidence, chamber: Int, one: Gatherer, other: Gatherer) -> Bool {
-  one != other and evidence.clues.filter(clue => clue.chamber == chamber).all(clue => {
-    Set.of([one.quirk(clue.spot), other.quirk(clue.spot)])
-      == Set.of([clue.marks.first, clue.marks.second])
-  })
-}
-
 test "thinking says no, maybe and YES just when the marks do" (tide: Tide, number: Int) {
   set_time_limit(120s)
   dealt = mystery.deal(tide, number)
@@ -182,8 +173,8 @@ test "thinking says no, maybe and YES just when the marks do" (tide: Tide, numbe
     for at, n in searched {
       expect rows[at][..2] == ["Level {n / tide.width + 1}", "{dealt.cave.chambers[n].room.title}"]
       others = dealt.party.filter(other => other != who)
-      partners = others.filter(other => could_have_met(evidence, n, who, other))
-      is_needed = not others.any(a => others.any(b => could_have_met(evidence, n, a, b)))
+      partners = others.filter(other => could_have_met(who, other, n, evidence.clues))
+      is_needed = not others.any(a => others.any(b => could_have_met(a, b, n, evidence.clues)))
       verdict = rows[at][2]
       expect verdict.starts_with("no: ") == partners.is_empty()
       expect verdict.starts_with("YES") == is_needed
@@ -242,9 +233,7 @@ fn lookalike(dealt: Mystery, clues: [Clue], edit rng: Rng) -> Mystery {
   for level in 0..dealt.cave.tide.levels {
     row = dealt.cave.row(level)
     casting = rng.choice(castings(dealt.party, row, clues)) else panic("the true one fits")
-    for at, n in row {
-      other.evening.collisions[n] = Collision(casting[2 * at], casting[2 * at + 1])
-    }
+    for at, n in row { other.evening.collisions[n] = casting[at] }
   }
 
   other
@@ -258,9 +247,8 @@ fn fewest_suspects_in_reach(dealt: Mystery, descent: Descent) -> Int {
   for level in reverse 0..dealt.cave.tide.levels {
     row = dealt.cave.row(level)
     findings = castings(dealt.party, row, descent.evidence.clues).group_by(casting => {
-      searches.filter_map(search => row.find(search.chamber).map(at => {
-        Collision(casting[2 * at], casting[2 * at + 1]).marks(search.spot)
-      }))
+      searches.filter_map(search => row.find(search.chamber)
+        .map(at => { casting[at].marks(search.spot) }))
     })
 
     var earlier = Set<List<Gatherer>>()
@@ -274,11 +262,6 @@ fn fewest_suspects_in_reach(dealt: Mystery, descent: Descent) -> Int {
   }
 
   lists.map(list => list.size).min() else panic("the true evening fits")
-}
-
-// Returns whom someone swaps buckets with in a casting, or themselves if they miss everybody.
-fn swapped(casting: [Gatherer], who: Gatherer) -> Gatherer {
-  if casting.find(who) is some(at) { casting[at ^ 1] } else { who }
 }
 
 test "a hint only says to gamble when no clues in reach could shorten the list" (
