@@ -3,19 +3,23 @@ import ./cave { Tide }
 import ./command
 import ./evening { Collision }
 import ./prose
-import ./samples { cells, no_clues, small_cave, small_evening, wanderings }
+import ./samples { astray_in_case_71, cells, no_clues, small_mystery, wanderings }
 import ./detective
 
-fn small_game() -> Game {
-  Game(Mystery { cave: small_cave(), party: no_clues().party, evening: small_evening() })
-}
+fn small_game() -> Game { Game(small_mystery()) }
 
 // Types the lines, which are separated by commas, and returns the reply to the last.
-fn Game.enter(edit self, lines: Str) -> Text {
+fn Game.reply_to(edit self, lines: Str) -> List<Text> {
   var reply = List<Text>()
   for line in lines.split(',') { reply = @respond(command.parse(line, @descent.evidence)) }
-  reply.join(" ").replace("\n", " ")
+  reply
 }
+
+// Returns that reply as one line of text.
+fn Game.enter(edit self, lines: Str) -> Text { @reply_to(lines).join(" ").replace("\n", " ") }
+
+// Returns the rows of the trail in that reply.
+fn Game.trail_after(edit self, lines: Str) -> List<List<Text>> { cells(@reply_to(lines)[1])[1..] }
 
 test "only the true picker's name wins" {
   var game = small_game()
@@ -33,7 +37,7 @@ test "in a dealt case, the verdict and the replay both name the true picker" {
   picker = dealt.evening.picker
   for who in dealt.party {
     var game = Game(dealt)
-    reply = game.respond(command.parse("name {who.title}", game.descent.evidence))
+    reply = game.reply_to("name {who.title}")
     verdict = reply[0].replace("\n", " ")
     debrief_at = reply.find("HOW YOU DID") else panic("naming someone brings the debrief")
     epilogue = reply[debrief_at - 1]
@@ -213,13 +217,6 @@ test "every hint is counted, wherever it's asked, and changes nothing else" {
   expect game == Game { ..before, hints: 2 }
 }
 
-// Returns the rows of the trail that's shown after these lines.
-fn Game.trail_after(edit self, lines: Str) -> List<List<Text>> {
-  var reply = List<Text>()
-  for line in lines.split(',') { reply = @respond(command.parse(line, @descent.evidence)) }
-  cells(reply[1])[1..]
-}
-
 test "a jot replaces the last on its level, can be rubbed out, and is free anywhere" {
   var game = small_game()
   _ = game.enter(each("look", "down", "down" + ", wait".repeat(11)))
@@ -245,14 +242,6 @@ test "a jot is judged afresh as clues come in" {
     "  1      -",
   ]
 }
-
-const astray_in_case_71 = [
-  "down, search wall, search floor, search pool, go boudoir, search wall, search floor",
-  "go bakery, search wall, search pool, go theatre, search wall, search floor, go alley",
-  "search wall, go sauna, search floor, go alley, search floor, go gullet, search wall",
-  "go chapel, search wall, search floor, go organ, search pool, go scullery, search floor",
-  "go laundry, search wall, search pool, go scullery, search pool",
-].join(", ")
 
 test "a clash looks past a jot that's missing or ruled out, but not one that clashes" {
   var game = Game(mystery.deal(:ordinary, 71))
@@ -403,7 +392,7 @@ test "however the player blunders, the picker stays a suspect and replies fit th
   dealt = mystery.deal(tide, number)
   var game = Game(dealt)
   for line in ["down"] + typing.map(keys => keys.line(dealt)) + ["notes", "hint", "give up"] {
-    reply = game.respond(command.parse(line, game.descent.evidence))
+    reply = game.reply_to(line)
     shown = prose.page(reply + [scene.status(game.descent)])
     expect shown.lines().all(row => row.size < 80)
   }
@@ -412,7 +401,7 @@ test "however the player blunders, the picker stays a suspect and replies fit th
 }
 
 test "until a search tells them apart, two evenings look the same" (typing: List<Keystrokes>) {
-  dealt = Mystery { cave: small_cave(), party: no_clues().party, evening: small_evening() }
+  dealt = small_mystery()
   var other = copy dealt
   other.evening.picker = :barnaby
   other.evening.collisions[0] = Collision(:barnaby, :edgar)

@@ -1,6 +1,7 @@
 // These tests run the real main on a simulated machine.
 import server/scenarios { becomes_true, run_command, start_command }
 import ./replay
+import ./samples { astray_in_case_71 }
 
 fn with_game(session: fn()) { scenarios.run(main, autostart: false, session) }
 
@@ -207,12 +208,8 @@ test "a hint at the hole and being hauled out each lose a star" with scenarios {
 test "a loss shows the wrong jots, and the search that was missed" with scenarios {
   with_game(() => {
     lines = """
-      down, search wall, search floor, search pool, go boudoir, search wall, search floor
-      go bakery, search wall, search pool, go theatre, search wall, search floor, go alley
-      search wall, go sauna, search floor, go alley, search floor, go gullet, search wall
-      go chapel, search wall, search floor, go organ, search pool, go scullery, search floor
-      go laundry, search wall, search pool, go scullery, search pool, trail 4 edgar, trail 1 edgar
-      trail 3 edgar, trail 2 fenna, trail 2 cosmo, trail 3 ivo, name edgar
+      {astray_in_case_71}, trail 4 edgar, trail 1 edgar, trail 3 edgar, trail 2 fenna, trail 2 cosmo
+      trail 3 ivo, name edgar
       """
     expect debrief_after("--tide ordinary --case 71", lines) == """
         LEVEL  CARRIED IN BY  SWAPPED IN  YOUR CLUES  YOU JOTTED

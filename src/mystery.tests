@@ -3,7 +3,7 @@ import sha256
 import ./cast { Marks, Spot }
 import ./descent { Action }
 import ./evidence { Clue }
-import ./samples { castings, next_action, no_clues, small_cave, small_evening, swapped, wanderings }
+import ./samples { castings, next_action, small_mystery, swapped, wanderings }
 
 test "a case's number and tide decide the case" {
   tide = each(Tide.all)
@@ -107,7 +107,7 @@ test "each chamber has a collision, and nobody has two on a level" (tide: Tide, 
 }
 
 test "a case is unfair if the clues that it needs are spoiled" {
-  var mystery = Mystery { cave: small_cave(), party: no_clues().party, evening: small_evening() }
+  var mystery = small_mystery()
   expect mystery.is_fair()
 
   // Without the floors, Edgar could have met either Agatha or Cosmo on the top level.

@@ -47,6 +47,10 @@ pub fn no_clues() -> Evidence {
   }
 }
 
+pub fn small_mystery() -> Mystery {
+  Mystery { cave: small_cave(), party: no_clues().party, evening: small_evening() }
+}
+
 pub fn after(actions: [Action]) -> Descent {
   var descent = Descent(no_clues())
   for action in actions { _ = descent.act(action, small_evening()) }
@@ -54,6 +58,15 @@ pub fn after(actions: [Action]) -> Descent {
 }
 
 pub fn next_action(descent: Descent) -> Action? { detective.hint(descent).advice()?.steps.first() }
+
+// What a player types who lets level 3 of ordinary case 71 get away, and is left with two suspects.
+pub const astray_in_case_71 = [
+  "down, search wall, search floor, search pool, go boudoir, search wall, search floor",
+  "go bakery, search wall, search pool, go theatre, search wall, search floor, go alley",
+  "search wall, go sauna, search floor, go alley, search floor, go gullet, search wall",
+  "go chapel, search wall, search floor, go organ, search pool, go scullery, search floor",
+  "go laundry, search wall, search pool, go scullery, search pool",
+].join(", ")
 
 // Returns each state of an aimless trip, from the hole to being hauled out. It mostly leaves a
 // chamber in time, so that it sees the upper levels and the late floods too.
