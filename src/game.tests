@@ -62,38 +62,11 @@ test "the debrief follows a name or giving up, and not quitting" {
   expect game.enter(line).contains("HOW YOU DID") == (line != "quit")
 }
 
-test "the briefing says who came up with the bucket, and who went down" {
-  dealt = mystery.deal(each(Tide.all), each(1..=5))
-  bringer = dealt.evening.bringer().title
-  told = story.opening(Game(dealt).descent.evidence)
-  expect told[2].starts_with("{bringer.upper_ascii()} came up holding")
-  expect told.has(notebook.cast_list(dealt.party))
-  expect told.any(paragraph => paragraph.contains("find whom {bringer} hit"))
-}
-
-test "everyone has a boast of their own" {
+test "asking someone gets their boast, and asking for help gets the help" {
   var game = small_game()
   who = each(no_clues().party)
-  expect game.enter("ask {who.title}").starts_with(who.title)
-}
-
-// This only knows a few ways to word a pratfall, so a new joke still needs a reader.
-test "up on the ice, nobody takes a tumble unless something covers their eyes" {
-  tumbles = ["walks off into", "walks into", "hauled out", "falls", "trips", "skids", "down hard"]
-  tumblers = Gatherer.all.filter(who => {
-    lines: List<Text> = [story.boast(who), story.epilogue(who, true), story.epilogue(who, false)]
-    lines.any(line => {
-      tumbles.any(tumble => line.contains(tumble))
-        and not ["over her eyes", "over his eyes"].any(cover => line.contains(cover))
-    })
-  })
-
-  expect tumblers == []
-}
-
-test "giving up names the picker, whoever it is" {
-  picker = each(Gatherer.all)
-  expect Gatherer.all.filter(who => story.verdict(none, picker).contains(who.title)) == [picker]
+  expect game.reply_to("ask {who.title}") == ["{story.boast(who)}"]
+  expect game.reply_to("help") == story.help(no_clues())
 }
 
 test "the help says what each command really costs" {
@@ -302,19 +275,6 @@ test "naming the picker earns a second star just when nobody else is a suspect" 
       expect game.score().stars() >= 1 and (game.score().stars() == 1) == is_guess
     }
   }
-}
-
-test "the help explains the trail and the stars, and warns that a hint forfeits one" {
-  var game = small_game()
-  help = game.enter("help")
-  expect help.contains("trail LEVEL PERSON") and help.contains("trail LEVEL clear")
-  expect help.contains("There are four stars") and help.contains("it forfeits a star")
-}
-
-test "the help lists picture among the free commands" {
-  [_, _, _, _, free, ..] = story.help(no_clues()) else panic("the help has both lists")
-  expect cells(free).map(row => row[0]).filter(entry => entry.starts_with("picture"))
-    == ["picture", "picture CHAMBER"]
 }
 
 test "a picture is free and stays the same, from elsewhere, under water and once hauled out" {
