@@ -1,4 +1,6 @@
 // One sitting of the game: it takes commands, and returns what to say.
+part proofs/game
+
 import ./cast { Gatherer }
 import ./cave { Direction }
 import ./command { Command, Muddle, Question }
@@ -107,53 +109,6 @@ pub fn Game.respond(edit self, command: Command) -> List<Text> {
   }
 }
 
-// Nothing calls this: it's here for its claim. Two players who have done and found the same are
-// told the same, whatever really happened in each one's cave, until they ask for the answer.
-pub fn gives_nothing_away(take one: Game, take other: Game, command: Command) -> Bool {
-  proved require identical(one.descent, other.descent), one.ending is none, other.ending is none
-  proved require identical(one.jots, other.jots)
-  proved require command is not :accuse(_) | :give_up
-  claim result
-
-  reply = one.respond(command)
-  other_reply = other.respond(command)
-  one.descent.evidence.clues != other.descent.evidence.clues
-    or (reply == other_reply
-      and one.descent == other.descent
-      and one.ending == other.ending
-      and one.jots == other.jots)
-}
-
-// Nothing calls this either. Two players who differ only in their jots go on differing only in
-// those, earn the same stars, and are told the same by each reply that doesn't list the jots.
-pub fn jots_are_only_opinions(take one: Game, take other: Game, command: Command) -> Bool {
-  proved require identical(one.mystery, other.mystery), identical(one.descent, other.descent)
-  proved require one.hints == other.hints, one.ending is none, other.ending is none
-  claim result
-
-  reply = one.respond(command)
-  other_reply = other.respond(command)
-  lists_jots = command is :consult(:trail) | :jot(_, _) | :accuse(_) | :give_up
-  (lists_jots or reply == other_reply)
-    and one.descent == other.descent
-    and one.hints == other.hints
-    and one.ending == other.ending
-    and one.score() == other.score()
-}
-
-spec fn action_meant(command: Command, descent: Descent) -> Action? {
-  match command {
-    :go(direction) => match descent.whereabouts {
-      :inside(here) => :walk(try descent.evidence.cave.neighbour(here, direction))
-      :at_the_hole | :hauled_out => if direction is :down { :climb_down } else { none }
-    }
-    :go_to(chamber) => :walk(chamber)
-    :search(spot) => :search(spot)
-    :wait => :wait
-    :consult(_) | :hint | :jot(_, _) | :accuse(_) | :give_up | :quit => none
-  }
-}
-
 fn Game.go(edit self, direction: Direction) -> List<Text> {
   :inside(here) = @descent.whereabouts else {
     if direction is :down { return @act(:climb_down) }
@@ -253,5 +208,19 @@ fn clarification(muddle: Muddle, evidence: Evidence) -> Text {
     :which_picker => "You get one try, so give one whole name: {names}."
     :which_jot => "Say TRAIL alone, or with a level from 1 to {levels} and then a name or CLEAR."
     :unknown => "That gets you nowhere, but at least it's free. HELP lists the commands."
+  }
+}
+
+// Returns what a command asks the player to do in the cave, for the claims on `respond`.
+spec fn action_meant(command: Command, descent: Descent) -> Action? {
+  match command {
+    :go(direction) => match descent.whereabouts {
+      :inside(here) => :walk(try descent.evidence.cave.neighbour(here, direction))
+      :at_the_hole | :hauled_out => if direction is :down { :climb_down } else { none }
+    }
+    :go_to(chamber) => :walk(chamber)
+    :search(spot) => :search(spot)
+    :wait => :wait
+    :consult(_) | :hint | :jot(_, _) | :accuse(_) | :give_up | :quit => none
   }
 }

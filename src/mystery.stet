@@ -12,61 +12,12 @@ import ./rules
 
 pub data Mystery { cave: Cave, party: List<Gatherer>, evening: Evening }
 
-// Says whether a case has this tide's party and cave. The water goes by a chamber's number, so it
-// matters that those run downhill.
-pub spec fn Mystery.is_on(self, tide: Tide) -> Bool {
-  @cave.tide == tide
-    and @party.size == tide.party_size
-    and @cave.chambers.size == tide.levels * tide.width
-    and every n, chamber in @cave.chambers { chamber.level == n / tide.width }
-}
-
-// The player at the start, and then after each step.
-pub spec data Trip { stops: List<Descent> }
-
-// Says whether following the hints from here leaves just the picker by minute `par`, however the
-// toss-ups go.
-pub spec fn Mystery.is_sure_from(self, start: Descent, par: Int) -> Bool {
-  opaque
-  every trip: Trip {
-    if @follows_hints(start, trip.stops) { @is_on_course(trip.stops, par) }
-  }
-}
-
-// Says whether a trip keeps to the rules, and each of its steps is the one that a hint gave, or
-// another side of its toss-up.
-pub spec fn Mystery.follows_hints(self, start: Descent, stops: [Descent]) -> Bool {
-  stops.size > 0
-    and stops[0] == start
-    and every i in 1..stops.size { @is_hinted(stops[i - 1], stops[i]) }
-}
-
-pub spec fn Mystery.is_hinted(self, before: Descent, after: Descent) -> Bool {
-  detective.hint(before).advice() is some(advised)
-    and any step in advised.steps { rules.is_step(before, step, after, @evening) }
-}
-
-// Says whether a trip is still dry and within par, and the hints only stop when exactly one person
-// fits the evidence, who is the picker. Each step takes time, so they can't go on forever.
-pub spec fn Mystery.is_on_course(self, stops: [Descent], par: Int) -> Bool {
-  end = stops.last() else return false
-  end.whereabouts is not :hauled_out
-    and stops[0].minute + stops.size - 1 <= end.minute <= par
-    and end.evidence.fits(@evening)
-    and if detective.hint(end) returns told {
-      told.advice() is not none
-        or (detective.progress(end.evidence) is :solved(_) and every other: Evening {
-          if end.evidence.fits(other) { other.picker == @evening.picker }
-        })
-    }
-}
-
 // The same tide and number always give the same case.
 pub fn deal(tide: Tide, number: Int) -> Mystery {
   claim result.is_on(tide) and result.briefing().fits(result.evening)
   claim result.is_fair()
 
-  // Rules 1 and 2.
+  // Rules 1 and 2 in NOTES.md: just the picker fits, and following the hints shows it.
   claim result.par() is some(par) and result.is_sure_from(Descent(result.briefing()), par)
 
   var rng = random.stream(number, Int(tide))
@@ -209,4 +160,62 @@ fn Position.new(descent: Descent, level: Int) -> Position {
     minute: descent.minute,
     clues_by_level: List.filled_by(level + 1, n => descent.evidence.on_level(n).clues),
   }
+}
+
+// The rest of this file defines the terms of the claims that other modules rely on.
+
+// Says whether a case has this tide's party and cave. The water goes by a chamber's number, so it
+// matters that those run downhill.
+pub spec fn Mystery.is_on(self, tide: Tide) -> Bool {
+  @cave.tide == tide
+    and @party.size == tide.party_size
+    and @cave.chambers.size == tide.levels * tide.width
+    and every n, chamber in @cave.chambers { chamber.level == n / tide.width }
+}
+
+// Says whether the chambers are numbered level by level, from the top.
+pub spec fn Mystery.runs_downhill(self) -> Bool {
+  every lower in 0..@cave.chambers.size {
+    every higher in 0..lower { @cave.chambers[higher].level <= @cave.chambers[lower].level }
+  }
+}
+
+// The player at the start, and then after each step.
+pub spec data Trip { stops: List<Descent> }
+
+// Says whether following the hints from here leaves just the picker by minute `par`, however the
+// toss-ups go.
+pub spec fn Mystery.is_sure_from(self, start: Descent, par: Int) -> Bool {
+  opaque
+  every trip: Trip {
+    if @follows_hints(start, trip.stops) { @is_on_course(trip.stops, par) }
+  }
+}
+
+// Says whether a trip keeps to the rules, and each of its steps is the one that a hint gave, or
+// another side of its toss-up.
+pub spec fn Mystery.follows_hints(self, start: Descent, stops: [Descent]) -> Bool {
+  stops.size > 0
+    and stops[0] == start
+    and every i in 1..stops.size { @is_hinted(stops[i - 1], stops[i]) }
+}
+
+pub spec fn Mystery.is_hinted(self, before: Descent, after: Descent) -> Bool {
+  detective.hint(before).advice() is some(advised)
+    and any step in advised.steps { rules.is_step(before, step, after, @evening) }
+}
+
+// Says whether a trip is still dry and within par, and the hints only stop when exactly one person
+// fits the evidence, who is the picker. Each step takes time, so they can't go on forever.
+pub spec fn Mystery.is_on_course(self, stops: [Descent], par: Int) -> Bool {
+  end = stops.last() else return false
+  end.whereabouts is not :hauled_out
+    and stops[0].minute + stops.size - 1 <= end.minute <= par
+    and end.evidence.fits(@evening)
+    and if detective.hint(end) returns told {
+      told.advice() is not none
+        or (detective.progress(end.evidence) is :solved(_) and every other: Evening {
+          if end.evidence.fits(other) { other.picker == @evening.picker }
+        })
+    }
 }

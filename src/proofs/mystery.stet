@@ -2,12 +2,6 @@
 // in one position get the same hints, and the same step takes them all to another.
 part of mystery
 
-pub spec fn Mystery.runs_downhill(self) -> Bool {
-  every lower in 0..@cave.chambers.size {
-    every higher in 0..lower { @cave.chambers[higher].level <= @cave.chambers[lower].level }
-  }
-}
-
 spec fn Mystery.is_playing(self, descent: Descent) -> Bool {
   evidence = descent.evidence
   evidence.cave == @cave
