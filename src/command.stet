@@ -70,12 +70,14 @@ fn is_filler(word: Str) -> Bool { filler.any(skipped => skipped == word) }
 
 // Returns none if the line has only filler and punctuation.
 fn read_phrase(line: Str) -> Phrase? {
-  var words =
-    line.words().map(word => word.trim_chars(punctuation)).filter(word => not word.is_empty())
-  verb_at = try words.find_where(word => not is_filler(word))
-  verb = words[verb_at]
-  words.remove_range(0, verb_at + 1)
-  Phrase { verb, rest: words }
+  var verb: Str? = none, rest = List<Str>()
+  for typed in line.words() {
+    word = typed.trim_chars(punctuation)
+    if word.is_empty() { continue }
+    if verb is not none { rest.push(word) } else if not is_filler(word) { verb = word }
+  }
+
+  Phrase { verb: try verb, rest }
 }
 
 // Returns what follows the verb, without the filler.
