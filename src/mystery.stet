@@ -201,7 +201,8 @@ pub spec fn Mystery.follows_hints(self, start: Descent, stops: [Descent]) -> Boo
 }
 
 pub spec fn Mystery.is_hinted(self, before: Descent, after: Descent) -> Bool {
-  detective.hint(before).advice() is some(advised)
+  detective.hint(before) returns _
+    and detective.hint(before).advice() is some(advised)
     and any step in advised.steps { rules.is_step(before, step, after, @evening) }
 }
 
