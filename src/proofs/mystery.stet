@@ -249,9 +249,6 @@ proof fn position_is_sure(
     settle_alike(mystery, descent, other, level)
     prove identical(descent.evidence.on_level(level), other.evidence.on_level(level))
     prove detective.follow(other, level, holder) == advised
-    prove if detective.hint(other) returns told {
-      detective.progress(other.evidence) == :tracing(level, holder) and told == :settle(advised)
-    }
 
     sure_by_steps(mystery, other, position, advised, par)
   }
