@@ -1,10 +1,15 @@
 # Whose Bucket Is This
 
-A slapstick mystery beneath the sea ice, played a line at a time in a terminal.
+This is a slapstick mystery game, set beneath the sea ice. You play it in a terminal, by typing a
+line at a time.
 
 One magnificent bucket of mussels has come up from the caves, and everyone claims to have filled it.
 But the lamp failed, and whenever two gatherers collided they got up with each other's buckets.
 Climb down, read the wreckage, and trace the bucket back uphill before the tide takes the clues.
+You win by naming the picker, who is the one that really filled it.
+
+## Running it
+Build the game, and then start it in one of these ways:
 
     stet build
     tmp/main                          # a fresh case
@@ -12,7 +17,7 @@ Climb down, read the wreckage, and trace the bucket back uphill before the tide 
     tmp/main --case 42                # the same case every time
 
 A fresh game's first line gives the options that replay it, as in
-`A fresh case: --tide ordinary --case 4711`.
+`A fresh case: --tide ordinary --case 4711`. The tide sets how hard the case is:
 
 | Tide | Gatherers | Chambers | A chamber floods every |
 |-|-|-|-|
@@ -21,6 +26,76 @@ A fresh game's first line gives the options that replay it, as in
 | `spring` | 8 | 5 levels of 3 | 4 minutes |
 
 On every tide, the lowest chamber stays dry for the first 11 minutes.
+
+## A short game
+The lines that you type are marked here with `>`. The game prints all the rest.
+
+```text
+$ tmp/main --tide neap --case 6
+WHOSE BUCKET IS THIS
+
+At low tide, 5 expert gatherers went under the sea ice, and each filled a
+bucket with mussels. Then the lamp failed. They followed the ebb downhill to
+the way out, and whenever two of them collided, they sat down hard and got
+up with each other's buckets.
+
+IVO came up holding the most magnificent bucket of mussels that anyone has
+ever seen. Everyone claims to have filled it (ASK them). You have a working
+lamp, so settling this is your job.
+
+  WHO      HEAD (wall)  FEET (floor)  SNACK (pool)
+  Agatha   braid        one boot      sandwich
+  Barnaby  braid        clogs         pickle
+  Cosmo    braid        flippers      toffee
+  Gus      saucepan     one boot      toffee
+  Ivo      saucepan     flippers      pickle
+
+Every chamber saw one collision, and the lowest came last. Both people left
+a mark on the wall, the floor and the pool. Nobody collided twice on one
+level, and anyone who missed everybody there kept their bucket. So begin at
+the bottom: find whom Ivo hit, for that's who had the bucket before. Then
+follow that person on the level above, and so on to the top.
+
+The tide has turned, and will take the lowest chamber first. Type MAP to see
+the cave, HELP for the other commands, or DOWN to take the rope.
+
+[At the hole. The clock starts when you go DOWN.]
+> down
+
+THE BALLROOM, level 3. A vast oval, polished by ten thousand tides. Nobody
+has ever crossed it in a straight line.
+
+  wall   not searched
+  floor  not searched
+  pool   not searched
+  up     to the Boudoir (22 min)
+  left   to the Bakery (16 min)
+
+[The Ballroom has 10 minutes left.]
+> search wall
+
+You run the lamp along the wall, and find a saucepan maker's name, stamped
+backward. Beside that: a saucepan-shaped dent, with handle.
+
+  Noted: saucepan + saucepan
+
+[The Ballroom has 8 minutes left.]
+> think ivo
+
+Ivo: saucepan, flippers, pickle. Taking each chamber by itself:
+
+  Level 3  Ballroom   YES, with Gus
+
+[The Ballroom has 8 minutes left.]
+> quit
+
+You slip away home. Behind you, the argument goes on.
+
+To play this case again: --tide neap --case 6
+```
+
+That one search showed that Ivo had the bucket from Gus. To play on, you would go up to level 2
+and find whom Gus hit there.
 
 ## How to play
 Every chamber saw one collision, and nobody collided twice on a level. Both people left a mark on
@@ -90,83 +165,52 @@ Then you get a star for each of these:
 4. You did so with proof, weren't hauled out, and spent no more minutes than par, counting the rope.
 
 Par is the most minutes that following the hints from the start can take to leave just the picker,
-however their toss-ups are settled. The ranks, from no stars to four, are Bait, Lucky Limpet, Able
-Paddler, Chief Winkler and Grand Inspector of Buckets.
+however their toss-ups are settled. A toss-up is where a hint finds two of a chamber's spots equally
+good to search. The ranks, from no stars to four, are Bait, Lucky Limpet, Able Paddler,
+Chief Winkler and Grand Inspector of Buckets.
 
-## What's proved, checked and tested
-The hints come from a built-in detective, who knows only what you know. A toss-up is where it finds
-two of a chamber's spots equally good to search.
+## What's proved and what's only tested
+What's proved holds in every game, and what's tested has only been tried in some. The proofs start
+from a command that has been understood, and they don't rule out a crash or a hang. Reading your
+typing, typos included, is only tested. So is the wording of every reply, such as the map, the notes,
+`think` and the replay, which the tests compare with what really happened.
 
-**Proved.** The proofs start from a command that has been understood, and all but the first and the
-last two stop short of the words on the screen. They don't rule out a crash or a hang.
-- Unless you gave the case's number, a first line with the tide and number that will be played is
-  printed before the game starts.
-- A game starts at the hole, with nothing found, in the case that it was given.
-- What really happened fits the evidence, from the deal and after every command. Nobody collides
-  twice on a level, a collision swaps just the buckets of the two who fell, and two buckets never end
-  up in the same hands.
-- The list of suspects never leaves out anyone who could have filled the bucket, given the rules and
-  the clues found. So the picker is always on it, and when the detective settles on one person,
-  nobody else fits.
-- The water takes lower chambers first, at the times given above, and gives none back. You never
-  stand in a flooded chamber. You're hauled out just when it catches you searching or waiting, and
-  you can't go back down.
-- Every move, search or wait that the rules allow is done, and costs just what the table above says.
-  A walk follows real passages, by the shortest way that stays dry. Anything else, such as a
-  direction with no passage or a free command, costs nothing and changes nothing in the cave.
-- A search that you finish adds just the true marks of the spot that you chose, in the chamber where
-  you stand. Nothing loses a clue.
-- The step that a hint chooses never gets you hauled out, wherever you've strayed.
-- You win by naming the true picker, and in no other way. You get one try, and being hauled out
-  doesn't end the game.
-- A jot that's judged proved is true, one that's ruled out is false, and two that clash aren't both
-  true. Only you change a jot.
-- Picturing takes no time, and changes no clue, jot, hint or star. It says "yet" just when the chamber
-  has an unspoiled spot that you haven't searched. The two in a picture really fell there, and no other
-  pair fits your clues. A list of pairs leaves out none that fits your clues, so it has the true one.
-- Only a win earns a star, and you only get a second if nobody else fits your clues. With those two,
-  you get the third just when you never asked for a hint, and the fourth just when you weren't hauled
-  out and are within par.
-- If you take the hints' steps from the start to their end without asking for them, and name the
-  picker, you earn all four stars, however you settle the toss-ups.
-- Your jots change no clue, no star and no win or loss, nor any reply but the trail and the one that
-  ends the case.
-- Until you name someone or give up, no reply gives away more of what happened than the opening and
-  your own clues do. That includes hints, the trail, pictures, and a list of pairs and its order.
+**The case is fair.** It's proved that what really happened always fits the evidence and the opening's
+rules, and that a finished search adds just that spot's true marks, which you never lose. Each case is
+checked as it's dealt, and thrown back unless the hints solve it. That check is proved to be enough:
+if you take the hints' steps from the start, however you settle the toss-ups, you're never hauled out,
+and the steps only run out when nobody but the picker fits. Another sensible route can still run out
+of time. It's only tested that dealing is quick, that the party and the cave have the sizes above, and
+that the bucket changes hands on nearly every level.
 
-src/rules.stet has the rules of a move, a search and a wait, as the proofs read them.
+**The clock is honest.** It's proved that the water keeps to the times above, lowest chamber first, and
+that you never stand in it. You're hauled out just when it catches you searching or waiting, and can't
+go back down. Each move, search or wait that's allowed costs just what the table says, a walk takes the
+shortest dry way, and all else is free. src/rules.stet has those rules as the proofs read them. It's
+only tested that there's always a dry way out below the top level.
 
-**Checked each time that a case is dealt:** the detective plays it against the same tide, and has to
-be left with just the true picker, whichever way each toss-up goes. Otherwise the case is thrown
-back. It's proved that this check is enough: in every case that's dealt, if you take the hints' steps
-from the start and settle those toss-ups in any way, you're never hauled out, each step takes time,
-and the steps only run out when exactly one person fits the evidence, who is the picker. Nothing
-proves that the hints' choices are the best ones, and another sensible route can still run out of time.
+**Nothing spoils the answer.** It's proved that until you name someone or give up, no reply gives away
+more than the opening and your own clues do. That covers the very words on the screen.
 
-**Only tested:**
-- That dealing and working out par end quickly and without a crash, and that a number keeps
-  giving the same case (about 200 on each tide are pinned).
-- That the options in a fresh game's first line print just the rest of that game, and that Ctrl-C
-  doesn't lose the line.
-- That the detective notices every toss-up, and that no case is thrown back for one that it would win.
-- The numbers of gatherers and chambers above, that below the top level there's always a dry way
-  out, and that the bucket changes hands on nearly every level.
-- That every suspect really does fit, against a brute-force model.
-- That a jot is called proved, ruled out or clashing whenever it should be, and the debrief's counts
-  and its one more search, against a brute-force model.
-- That a searched chamber is pictured whenever only one pair fits, and that otherwise every pair listed
-  does fit and they're in the cast's order, against a brute-force model. Also that it's the chamber you
-  meant, and that the words have the replay's two people and its landing.
-- That par is no more than the slowest way of following the hints, against playing every route, and
-  that any route which leaves just the picker counts as proof.
-- That jots change nothing in the last reply but their own column.
-- That typing what the hints say wins, and that they're true and can be followed once you've
-  strayed. After that, they can lose a case that another route would have won.
-- That past a lost level the hints follow the right person, against a brute-force model, and only say
-  to gamble when no clues in reach could shorten the list, whatever they showed. Also that they only
-  lead on if knowing every collision on that level and above would shorten it.
-- Reading your typing, and so that a mistyped line is free unless it spells another command. Every
-  direction with a letter dropped, doubled or swapped is tried against every chamber.
-- All the wording. The opening, the map, the notes, `look`, `think`, the status line, the floods,
-  the verdict, the replay and the debrief's table are each compared with what really happened in
-  dealt cases.
+**Hints are safe.** It's proved that a hint's step never gets you hauled out, that a hint only tells
+you to name someone if nobody else fits, and that its list of suspects leaves out nobody who fits. It's
+only tested that everyone on that list does fit, that past a lost level the hints follow the right
+person, and that they never say to gamble too early. Once you've strayed, they can lose a case that
+another route would have won.
+
+**The trail and the pictures don't lie.** It's proved that a jot that's judged proved is true, that one
+that's ruled out is false, and that two that clash aren't both true. It's also proved that a picture
+says "yet" just while its chamber has a spot left to search, that the two in it really fell there, and
+that a list of pairs leaves out none that fits. It's only tested that they tell you all that your clues
+settle, and that the pairs come in the cast's order.
+
+**The verdict and the stars are earned.** It's proved that you get one try, and win just by naming the
+picker. Only a win earns a star, and you only get a second if nobody else fits your clues. With those
+two, you get the third and the fourth just as described above, and the hints' steps earn all four if
+you never ask for them. No jot or picture changes a clue, a hint, a star or whether you win. It's only
+tested that every route which leaves just the picker earns the second star, that par is no more than
+the slowest way of following the hints, and that the debrief is right.
+
+**You can play a case again.** It's proved that a fresh game prints its tide and number before it
+starts. It's only tested that those options give the same game, and that a number keeps its case from
+one version to the next.
