@@ -89,6 +89,13 @@ pub fn hint(descent: Descent) -> Hint {
       and if follow(descent, level, who) is some(advised) { result == :settle(advised) }
   }
 
+  // A hint's list of suspects leaves out nobody who fits.
+  claim if result is :lead_on(lost, _) | :gamble(lost) {
+    every evening: Evening {
+      if descent.evidence.fits(evening) { lost.suspects.has(evening.picker) }
+    }
+  }
+
   match progress(descent.evidence) {
     :solved(picker) => :solved(picker)
     :tracing(level, holder) => {
