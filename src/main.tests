@@ -834,3 +834,17 @@ test "a negative number has a case of its own" with scenarios {
       """
   })
 }
+
+const readme: [u8] = embed "../README.md"
+
+test "the short game in README.md runs as shown" with scenarios {
+  with_game(() => {
+    (_, some(rest)) = readme.utf8_lossy().cut_text("$ tmp/main ") else panic("it shows a game")
+    (example, _) = rest.cut_text("```")
+    (options, some(screen)) = example.cut('\n') else panic("the game follows its options")
+    typed = screen.lines().filter_map(line => line.strip_prefix("> "))
+    printed = screen.lines().filter(line => not line.starts_with("> "))
+    played = run_command(options, input: typed.join("\n"))
+    expect played.exit_code == 0 and played.stdout.lines() == printed
+  })
+}
